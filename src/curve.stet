@@ -1,0 +1,36 @@
+// The output that the maker promised at each wind speed.
+import ./units { Power, Speed }
+
+pub type PromisedPower = Power where it >= 0
+pub data Point { wind_speed: Speed, power: PromisedPower }
+
+pub type Curve = List<Point>
+  where it.size >= 2 and speeds_rise(it), "needs two or more points, in rising order of wind speed"
+
+fn speeds_rise(points: [Point]) -> Bool {
+  every i in 1..points.size { points[i - 1].wind_speed < points[i].wind_speed }
+}
+
+pub fn lowest_speed(curve: Curve) -> Speed { curve[0].wind_speed }
+pub fn highest_speed(curve: Curve) -> Speed { curve[curve.size - 1].wind_speed }
+
+// Returns none for a speed beyond the curve's ends, where nothing was promised.
+pub fn promised_at(curve: Curve, speed: Speed) -> PromisedPower? {
+  claim (result is not none) == (lowest_speed(curve) <= speed <= highest_speed(curve))
+
+  if speed < lowest_speed(curve) or speed > highest_speed(curve) { return none }
+  var above = 1
+  while curve[above].wind_speed < speed { above += 1 }
+  interpolate(curve[above - 1], curve[above], speed)
+}
+
+// Follows the straight line between two points, rounding down to a watt.
+fn interpolate(low: Point, high: Point, speed: Speed) -> PromisedPower {
+  require low.wind_speed <= speed <= high.wind_speed and low.wind_speed < high.wind_speed
+  claim min(low.power, high.power) <= result <= max(low.power, high.power)
+  claim if speed == low.wind_speed { result == low.power }
+  claim if speed == high.wind_speed { result == high.power }
+
+  rise = (high.power - low.power) * (speed - low.wind_speed).units
+  low.power + rise.div((high.wind_speed - low.wind_speed).units, :floor)
+}

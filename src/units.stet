@@ -1,0 +1,10 @@
+// The quantities of a test. They're exact decimals, so a verdict can't turn on a float's error. The
+// ranges are wider than any real turbine or weather.
+
+pub type MetersPerSecond = Decimal(2)
+pub type Speed = MetersPerSecond where 0 <= it <= 100
+
+pub type Kilowatts = Decimal(3)
+
+// An idling turbine draws power, so this can be negative.
+pub type Power = Kilowatts where -100_000 <= it <= 100_000
