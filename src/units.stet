@@ -8,3 +8,10 @@ pub type Kilowatts = Decimal(3)
 
 // An idling turbine draws power, so this can be negative.
 pub type Power = Kilowatts where -100_000 <= it <= 100_000
+
+pub type Degrees = Decimal(1)
+
+// Where the wind comes from, clockwise from the north of the map that the turbines are placed on.
+pub type Direction = Degrees where 0 <= it < 360
+
+pub type Meters = Decimal(2)

@@ -1,0 +1,56 @@
+// The wind directions in which a neighbor stands upwind of the tested turbine.
+import ./units { Degrees, Direction, Meters }
+
+pub type Coordinate = Meters where -100_000_000 <= it <= 100_000_000
+pub type Diameter = Meters where 0 < it <= 1000
+
+// The position is on any flat map in meters, such as UTM.
+pub data Turbine { name: Text, east: Coordinate, north: Coordinate, rotor_diameter: Diameter }
+
+// How far a wake matters, in rotor diameters of the turbine that makes it.
+pub type Reach = Int where 1 <= it <= 1000
+
+// The directions clockwise from `first` to `last`, both included. It may cross north.
+pub data Sector { neighbor: Text, first: Direction, last: Direction }
+
+pub fn Sector.covers(self, direction: Direction) -> Bool {
+  claim result == (turn(@first, direction) <= turn(@first, @last))
+
+  if @first <= @last { return @first <= direction <= @last }
+  direction >= @first or direction <= @last
+}
+
+// How far it is clockwise from one direction to another, in tenths of a degree.
+spec fn turn(start: Direction, end: Direction) -> Int { (end.units - start.units).floor_mod(3600) }
+
+pub fn Turbine.stands_apart_from(self, other: Turbine) -> Bool {
+  @east != other.east or @north != other.north
+}
+
+pub fn disturbed_sectors(tested: Turbine, neighbors: [Turbine], reach: Reach) -> List<Sector> {
+  neighbors.filter_map(neighbor => disturbed_sector(tested, neighbor, reach))
+}
+
+// The width is from IEC 61400-12-1, annex A. The edges are rounded outward, to exclude a reading
+// that's in doubt.
+fn disturbed_sector(tested: Turbine, neighbor: Turbine, reach: Reach) -> Sector? {
+  require tested.stands_apart_from(neighbor)
+
+  east = F64(neighbor.east - tested.east)
+  north = F64(neighbor.north - tested.north)
+  distance = (east * east + north * north).sqrt()
+  if distance > F64(neighbor.rotor_diameter * reach) { return none }
+
+  bearing = east.atan2(north).to_degrees()
+  width = 1.3 * (2.5 * F64(neighbor.rotor_diameter) / distance + 0.15).atan().to_degrees() + 10.0
+  Sector {
+    neighbor: neighbor.name,
+    first: to_direction(bearing - width / 2.0, :floor),
+    last: to_direction(bearing + width / 2.0, :ceiling),
+  }
+}
+
+fn to_direction(angle: F64, rounding: Round) -> Direction {
+  degrees = Degrees.from_float(angle, rounding) else panic("a sector's edge is within one turn")
+  Degrees.units(degrees.units.floor_mod(3600))
+}
