@@ -15,3 +15,9 @@ pub type Degrees = Decimal(1)
 pub type Direction = Degrees where 0 <= it < 360
 
 pub type Meters = Decimal(2)
+
+pub type Celsius = Decimal(1)
+pub type Temperature = Celsius where -90 <= it <= 60
+
+pub type Percent = Decimal(2)
+pub type Share = Percent where 0 <= it <= 100

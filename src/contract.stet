@@ -1,0 +1,46 @@
+// What the two sides agreed on: the site, the promise and the rules of the test.
+import json { Json }
+import ./curve { Curve, highest_speed, lowest_speed }
+import ./units { Share, Speed, Temperature }
+import ./wakes { Reach, Turbine }
+
+pub data Contract {
+  turbine: Turbine,
+  neighbors: List<Turbine>,
+  power_curve: Curve,
+  annual_wind: AnnualWind,
+  rules: Rules,
+}
+  where neighbors.all(neighbor => turbine.stands_apart_from(neighbor)),
+    "a neighbor has the same position as the tested turbine",
+    lowest_speed(power_curve) <= rules.required_from
+      and rules.required_to <= highest_speed(power_curve),
+    "the required wind speeds have to be within the power curve"
+
+// How wind speeds at hub height are spread over a year: the A and k of a Weibull distribution.
+pub data AnnualWind { weibull_scale: Scale, weibull_shape: Shape }
+
+pub type Scale = F64 where 1.0 <= it <= 100.0
+pub type Shape = F64 where 0.5 <= it <= 10.0
+
+// The defaults for groups, hours and wakes are those of IEC 61400-12-1.
+pub data Rules {
+  guaranteed_percent: Share,
+  required_from: Speed,
+  required_to: Speed,
+  group_width: Width = 0.5,
+  min_readings_per_group: MinReadings = 3,
+  min_total_hours: MinHours = 180,
+  wake_reach_diameters: Reach = 20,
+  icing_max_temperature: Temperature = 2,
+  icing_min_humidity: Share = 80,
+} where required_from <= required_to, "required_from is above required_to"
+
+pub type Width = Speed where it > 0
+pub type MinReadings = Int where 1 <= it <= 1_000_000_000
+pub type MinHours = Int where 0 <= it <= 1_000_000_000
+
+pub Contract is Json
+
+// An unknown field is refused, or a misspelled rule would silently get its default.
+pub fn Contract.from_json(source: [u8]) -> Contract { json.decode_strict<Contract>(source) }

@@ -1,0 +1,48 @@
+const source = """
+  \{
+    "turbine": \{"name": "T1", "east": 0, "north": 0, "rotor_diameter": 100},
+    "neighbors": [\{"name": "T2", "east": 500, "north": 0, "rotor_diameter": 100}],
+    "power_curve": [\{"wind_speed": 3, "power": 0}, \{"wind_speed": 13, "power": 2000.5}],
+    "annual_wind": \{"weibull_scale": 9, "weibull_shape": 2},
+    "rules": \{"guaranteed_percent": 97.5, "required_from": 4, "required_to": 12}
+  }
+  """
+
+// Returns why the contract is refused once one piece of it is replaced.
+fn refusal(piece: Str, replacement: Str) -> Text {
+  _ = Contract.from_json(source.replace(piece, replacement)) catch e { return "{e}" }
+  "accepted"
+}
+
+test "a contract is read, with defaults for the rules that it leaves out" {
+  contract = Contract.from_json(source)
+  expect contract.neighbors[0].east == 500
+  expect contract.power_curve[1].power == 2000.5
+  expect contract.rules == Rules {
+    guaranteed_percent: 97.5,
+    required_from: 4,
+    required_to: 12,
+    group_width: 0.5,
+    min_readings_per_group: 3,
+    min_total_hours: 180,
+    wake_reach_diameters: 20,
+    icing_max_temperature: 2,
+    icing_min_humidity: 80,
+  }
+}
+
+test "a contract that can't be tested is refused" {
+  expect refusal(`"east": 500`, `"east": 0`).contains("the same position")
+  expect refusal(`"required_from": 4`, `"required_from": 2.99`).contains("within the power curve")
+  expect refusal(`"required_to": 12`, `"required_to": 13.01`).contains("within the power curve")
+  expect refusal(`"required_to": 12`, `"required_to": 3.5`).contains("is above required_to")
+  expect refusal(`"wind_speed": 13`, `"wind_speed": 3`).contains("rising order")
+  expect refusal(`"power": 0`, `"power": -1`).contains("power_curve[0].power")
+  expect refusal("97.5", "101").contains("rules.guaranteed_percent")
+  expect refusal("12}", `12, "group_width": 0}`).contains("rules.group_width")
+  expect refusal("12}", `12, "min_readings_per_group": 0}`).contains("rules.min_readings_per_group")
+}
+
+test "a misspelled rule is refused" {
+  expect refusal("12}", `12, "min_total_hour": 500}`).contains("min_total_hour")
+}
