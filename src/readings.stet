@@ -1,0 +1,131 @@
+// The operator's ten-minute readings, and the CSV file that they come in.
+import csv { DecimalMark }
+import time
+import ./units {
+  Celsius, Degrees, Direction, Kilowatts, MetersPerSecond, Percent, Power, Share, Speed,
+  Temperature,
+}
+
+pub const period = 10m
+
+// Periods begin on the clock's ten-minute marks, so two that overlap have the same start.
+pub type PeriodStart = Moment where it.micros() % period.micros() == 0
+
+pub type Status = running | slowdown | iced | stopped
+
+// The means of one period. A value is none if it wasn't recorded, or is impossible.
+pub data Reading {
+  start: PeriodStart,
+  status: Status?,
+  wind_speed: Speed?,
+  wind_direction: Direction?,
+  power: Power?,
+  temperature: Temperature?,
+  humidity: Share? = none,
+}
+
+pub data MissingColumn { column: Text }
+
+pub MissingColumn is Shown {
+  fn text(self) -> Text { "there's no column called {@column}" }
+}
+
+pub data BadRow { line: Int, problem: Problem }
+
+pub table Problem | message: Str {
+  bad_time        | "the time isn't like 2026-01-31T23:50:00+01:00"
+  off_the_mark    | "the time isn't on a ten-minute mark"
+  bad_status      | "the status isn't running, slowdown, iced or stopped"
+  wrong_mark      | "a number has the wrong decimal mark, or a thousands mark"
+}
+
+pub BadRow is Shown {
+  fn text(self) -> Text { "line {@line}: {@problem.message}" }
+}
+
+// Returns one reading for each row, in the file's order. A sensor that dropped out only leaves a
+// gap in its reading. But a row whose time or status can't be understood fails the whole file,
+// since it may be the only record of a slowdown.
+pub fn from_csv(text: Str) -> List<Reading> {
+  separator = csv.guess_separator(text)
+  mark: DecimalMark = if separator == ';' { :comma } else { :point }
+  options = csv.RecordOptions { allow_missing: optional_columns, trim_cells: true }
+  var rows = csv.named_reader(text, separator), readings = List<Reading>()
+  check_header(rows.names)
+  while rows.next() {
+    if rows.row.all(cell => cell.is_blank()) { continue }
+    row = rows.decode<Row>(options)
+    reading = row.to_reading(mark) catch problem { fail BadRow { line: rows.line, problem } }
+    readings.push(reading)
+  }
+
+  readings
+}
+
+const optional_columns: [Str] = ["humidity"]
+
+// Without this, a wrong file that has no rows would pass for one with no readings.
+fn check_header(names: [Text]) {
+  for column in csv.column_names<Row>() {
+    is_present = names.any(name => name.trim() == column)
+    if not is_present and not optional_columns.has(column) { fail MissingColumn { column } }
+  }
+}
+
+data Row {
+  time: Text,
+  status: Text,
+  wind_speed: Text,
+  wind_direction: Text,
+  power: Text,
+  temperature: Text,
+  humidity: Text = "",
+}
+
+Row is csv.Csv
+
+fn Row.to_reading(self, mark: DecimalMark) -> Reading {
+  start = time.parse(@time) else fail Problem.bad_time
+  Reading {
+    start: PeriodStart.of(start) else fail Problem.off_the_mark,
+    status: parse_status(@status),
+    wind_speed: parse_speed(@wind_speed, mark),
+    wind_direction: parse_direction(@wind_direction, mark),
+    power: parse_power(@power, mark),
+    temperature: parse_temperature(@temperature, mark),
+    humidity: parse_share(@humidity, mark),
+  }
+}
+
+fn parse_status(cell: Str) -> Status? {
+  if cell.is_empty() { return none }
+  Status.from_name(cell.lower_ascii()) else fail Problem.bad_status
+}
+
+fn parse_speed(cell: Str, mark: DecimalMark) -> Speed? {
+  Speed.of(try parse_number<MetersPerSecond>(cell, mark))
+}
+
+fn parse_direction(cell: Str, mark: DecimalMark) -> Direction? {
+  degrees = try parse_number<Degrees>(cell, mark)
+  if degrees == 360 { 0 } else { Direction.of(degrees) }
+}
+
+fn parse_power(cell: Str, mark: DecimalMark) -> Power? {
+  Power.of(try parse_number<Kilowatts>(cell, mark))
+}
+
+fn parse_temperature(cell: Str, mark: DecimalMark) -> Temperature? {
+  Temperature.of(try parse_number<Celsius>(cell, mark))
+}
+
+fn parse_share(cell: Str, mark: DecimalMark) -> Share? {
+  Share.of(try parse_number<Percent>(cell, mark))
+}
+
+// Rounds to D's places. The other decimal mark is refused, since it may be marking thousands: a
+// Danish 1.500 kW mustn't be taken for one and a half.
+fn parse_number<D: Decimal>(cell: Str, mark: DecimalMark) -> D? {
+  if cell.has(if mark is :comma { '.' } else { ',' }) { fail Problem.wrong_mark }
+  D.from_float(try cell.replace(",", ".").to_float(), :half_even)
+}

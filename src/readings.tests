@@ -1,0 +1,85 @@
+const header = "time,status,wind_speed,wind_direction,power,temperature,humidity\n"
+
+fn read_row(row: Str) -> Reading { from_csv(header + row)[0] }
+
+fn typical() -> Reading {
+  Reading {
+    start: time.parse("2026-01-31T22:50:00Z") else panic("that's a time"),
+    status: :running,
+    wind_speed: 8.25,
+    wind_direction: 270,
+    power: 1500.5,
+    temperature: -1.5,
+    humidity: 75,
+  }
+}
+
+test "a row is read, and rounded to the places that are kept" {
+  expect read_row("2026-01-31T23:50:00+01:00,running,8.25,270,1500.5,-1.5,75") == typical()
+  expect read_row("2026-01-31T22:50:00Z, Running ,8.24999,270.04,1500.5,-1.5,75") == typical()
+}
+
+test "a Danish spreadsheet's semicolons, decimal commas and blank rows are read" {
+  text = "\u{feff}"
+    + header.replace(",", ";")
+    + "2026-01-31T22:50:00Z;running;8,25;270;1500,5;-1,5;75\r\n;;;;;;\r\n"
+  expect from_csv(text) == [typical()]
+}
+
+test "a number that may have a thousands mark is refused" {
+  expect from_csv(
+    header.replace(",", ";") + "2026-01-31T22:50:00Z;running;8;270;1.500;5;75"
+  ) fails BadRow { line: 2, problem: :wrong_mark }
+  expect read_row(`2026-01-31T22:50:00Z,running,8,270,"1,500",5,75`) fails BadRow {
+    line: 2,
+    problem: :wrong_mark,
+  }
+}
+
+test "columns are found by name, and only humidity may be left out" {
+  text = "power,pitch,time,temperature,wind_direction,wind_speed,status\n"
+    + "1500.5,2,2026-01-31T22:50:00Z,-1.5,270,8.25,running"
+  expect from_csv(text) == [Reading { ..typical(), humidity: none }]
+  expect from_csv(text.replace("status", "state")) fails MissingColumn { column: "status" }
+}
+
+test "a sensor that dropped out leaves a gap" {
+  cell = each("", "NaN", "n/a", "-999999", "1e300")
+  expect read_row("2026-01-31T22:50:00Z,,{cell},{cell},{cell},{cell},{cell}") == Reading {
+    start: typical().start,
+    status: none,
+    wind_speed: none,
+    wind_direction: none,
+    power: none,
+    temperature: none,
+  }
+}
+
+test "360 degrees is north" {
+  expect read_row("2026-01-31T22:50:00Z,running,8,359.97,0,5,75").wind_direction == 0
+  expect read_row("2026-01-31T22:50:00Z,running,8,360.1,0,5,75").wind_direction is none
+}
+
+test "a row whose time or status is unclear fails the file" {
+  expect read_row("2026-01-31 22:50,running,8,270,1,5,75") fails BadRow { problem: :bad_time, .. }
+  expect read_row("2026-01-31T22:55:00Z,running,8,270,1,5,75") fails BadRow {
+    problem: :off_the_mark,
+    ..,
+  }
+
+  expect read_row("2026-01-31T22:50:00Z,curtailed,8,270,1,5,75") fails BadRow {
+    problem: :bad_status,
+    ..,
+  }
+}
+
+test "an empty file is refused, but a header alone isn't" {
+  expect from_csv(header).is_empty()
+  expect from_csv("") fails MissingColumn { column: "time" }
+}
+
+test "a damaged file is read or refused, without a panic" (position: u16, byte: u8) {
+  var bytes = concat([header, "2026-01-31T23:50:00+01:00,running,8.25,270,1500.5,-1.5,75\n"])
+  bytes[Int(position) % bytes.size] = byte
+  _ = from_csv(bytes.utf8_lossy()) catch _ { return }
+}
