@@ -1,0 +1,92 @@
+// Decides which readings are fit to judge the turbine by.
+import ./contract { Contract, Rules }
+import ./curve { Curve, PromisedPower, promised_at }
+import ./readings { Reading }
+import ./units { Power, Share, Speed, Temperature }
+import ./wakes { Sector }
+
+pub type Fate = used(Sample) | excluded(Reason)
+
+// What the turbine gave in one usable period, and what was promised for that wind.
+pub data Sample { wind_speed: Speed, power: Power, promised: PromisedPower }
+
+// If several apply, the first is given.
+pub table Reason    | label: Str {
+  slowdown          | "ordered slowdown"
+  stopped           | "turbine stopped"
+  ice_reported      | "ice reported"
+  missing_value     | "missing or impossible value"
+  icing_weather     | "icing weather"
+  wake              | "turbine upwind"
+  implausible_power | "implausible power"
+  beyond_curve      | "wind beyond the power curve"
+}
+
+pub fn screen(contract: Contract, sectors: [Sector], readings: [Reading]) -> List<Fate> {
+  claim result.size == readings.size
+
+  readings.map(reading => screen_one(contract, sectors, reading))
+}
+
+// The turbine was free to do its best: nobody held it back, and neither did ice or a wake.
+pub spec fn is_undisturbed(rules: Rules, sectors: [Sector], reading: Reading) -> Bool {
+  reading.status == :running
+    and reading.wind_direction is some(direction)
+    and every sector in sectors { not sector.covers(direction) }
+    and reading.temperature is some(temperature)
+    and (temperature > rules.icing_max_temperature
+      or (reading.humidity is some(humidity) and humidity < rules.icing_min_humidity))
+}
+
+// The sample has the reading's own values, and the promise for its wind.
+pub spec fn is_sample_of(contract: Contract, reading: Reading, sample: Sample) -> Bool {
+  reading.power == sample.power
+    and reading.wind_speed == sample.wind_speed
+    and promised_at(contract.power_curve, sample.wind_speed) == sample.promised
+}
+
+fn screen_one(contract: Contract, sectors: [Sector], reading: Reading) -> Fate {
+  claim if result is :used(sample) {
+    is_undisturbed(contract.rules, sectors, reading) and is_sample_of(contract, reading, sample)
+  }
+
+  // Good evidence isn't thrown away.
+  claim if is_undisturbed(contract.rules, sectors, reading)
+      and reading.power is some(power)
+      and is_plausible(contract.power_curve, power)
+      and reading.wind_speed is some(speed)
+      and promised_at(contract.power_curve, speed) is not none {
+    result is :used(_)
+  }
+
+  status = reading.status else return :excluded(:missing_value)
+  match status {
+    :slowdown => return :excluded(:slowdown)
+    :stopped => return :excluded(:stopped)
+    :iced => return :excluded(:ice_reported)
+    :running => {}
+  }
+
+  wind_speed = reading.wind_speed else return :excluded(:missing_value)
+  direction = reading.wind_direction else return :excluded(:missing_value)
+  power = reading.power else return :excluded(:missing_value)
+  temperature = reading.temperature else return :excluded(:missing_value)
+  if may_ice(contract.rules, temperature, reading.humidity) { return :excluded(:icing_weather) }
+  if sectors.any(sector => sector.covers(direction)) { return :excluded(:wake) }
+  if not is_plausible(contract.power_curve, power) { return :excluded(:implausible_power) }
+  promised = promised_at(contract.power_curve, wind_speed) else return :excluded(:beyond_curve)
+  :used(Sample { wind_speed, power, promised })
+}
+
+// Cold air counts as icing unless it's known to have been dry.
+fn may_ice(rules: Rules, temperature: Temperature, humidity: Share?) -> Bool {
+  is_dry = humidity is some(percent) and percent < rules.icing_min_humidity
+  temperature <= rules.icing_max_temperature and not is_dry
+}
+
+// Loggers write codes such as -999 and 9999 for a failed meter, and one would swamp its group's
+// mean. No working turbine draws a twentieth of its rated power, or gives half as much again.
+fn is_plausible(curve: Curve, power: Power) -> Bool {
+  rated = curve.map(point => point.power).max() else panic("a curve has points")
+  power * 20 >= -rated and power * 2 <= rated * 3
+}

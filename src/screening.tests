@@ -1,0 +1,55 @@
+import ./fixtures { clean_reading, small_contract }
+
+const clean = clean_reading(0, 8, 900)
+
+fn screen_all(readings: [Reading]) -> List<Fate> {
+  screen(small_contract(), [Sector { neighbor: "T2", first: 63.5, last: 116.5 }], readings)
+}
+
+fn fate_of(reading: Reading) -> Fate { screen_all([reading])[0] }
+
+test "a clean reading is used, beside the promise for its wind" {
+  expect fate_of(clean) == :used(Sample { wind_speed: 8, power: 900, promised: 1000 })
+}
+
+test "only a turbine that's known to be running is judged" {
+  expect fate_of(Reading { ..clean, status: :slowdown }) == :excluded(:slowdown)
+  expect fate_of(Reading { ..clean, status: :stopped }) == :excluded(:stopped)
+  expect fate_of(Reading { ..clean, status: :iced }) == :excluded(:ice_reported)
+  expect fate_of(Reading { ..clean, status: none }) == :excluded(:missing_value)
+}
+
+test "a slowdown is named as one, whatever else is wrong" {
+  reading = Reading { ..clean, status: :slowdown, power: none, wind_direction: 90 }
+  expect fate_of(reading) == :excluded(:slowdown)
+}
+
+test "a reading with a gap is excluded" {
+  expect fate_of(Reading { ..clean, wind_speed: none }) == :excluded(:missing_value)
+  expect fate_of(Reading { ..clean, wind_direction: none }) == :excluded(:missing_value)
+  expect fate_of(Reading { ..clean, power: none }) == :excluded(:missing_value)
+  expect fate_of(Reading { ..clean, temperature: none }) == :excluded(:missing_value)
+}
+
+test "cold air is excluded unless it's known to be dry" {
+  expect fate_of(Reading { ..clean, temperature: 2, humidity: 80 }) == :excluded(:icing_weather)
+  expect fate_of(Reading { ..clean, temperature: 2, humidity: none }) == :excluded(:icing_weather)
+  expect fate_of(Reading { ..clean, temperature: -5, humidity: 79.99 }) is :used(_)
+  expect fate_of(Reading { ..clean, temperature: 2.1, humidity: none }) is :used(_)
+}
+
+test "wind that has passed a neighbor is excluded" {
+  expect fate_of(Reading { ..clean, wind_direction: 63.5 }) == :excluded(:wake)
+  expect fate_of(Reading { ..clean, wind_direction: 63.4 }) is :used(_)
+}
+
+test "a meter's error code is excluded, but no output at all is used" {
+  expect fate_of(Reading { ..clean, power: -100.001 }) == :excluded(:implausible_power)
+  expect fate_of(Reading { ..clean, power: 3000.001 }) == :excluded(:implausible_power)
+  expect fate_of(clean_reading(0, 8, each(-100, 0, 3000))) is :used(_)
+}
+
+test "wind for which nothing was promised is excluded" {
+  expect fate_of(clean_reading(0, each(2.99, 15.01), 0)) == :excluded(:beyond_curve)
+  expect fate_of(clean_reading(0, each(3, 15), 0)) is :used(_)
+}
