@@ -1,6 +1,7 @@
 // Decides which readings are fit to judge the turbine by.
 import ./contract { Contract, Rules }
 import ./curve { Curve, PromisedPower, promised_at }
+import ./duplicates { is_original, standings }
 import ./readings { Reading }
 import ./units { Power, Share, Speed, Temperature }
 import ./wakes { Sector }
@@ -12,6 +13,8 @@ pub data Sample { wind_speed: Speed, power: Power, promised: PromisedPower }
 
 // If several apply, the first is given.
 pub table Reason    | label: Str {
+  conflicting       | "conflicting readings for one period"
+  repeat            | "repeat of an earlier reading"
   slowdown          | "ordered slowdown"
   stopped           | "turbine stopped"
   ice_reported      | "ice reported"
@@ -22,10 +25,32 @@ pub table Reason    | label: Str {
   beyond_curve      | "wind beyond the power curve"
 }
 
+// Returns the fate of each reading, in the same order.
 pub fn screen(contract: Contract, sectors: [Sector], readings: [Reading]) -> List<Fate> {
   claim result.size == readings.size
+  claim every i in 0..readings.size {
+    (result[i] is :used(_))
+      == (is_original(readings, i) and is_usable(contract, sectors, readings[i]))
+  }
 
-  readings.map(reading => screen_one(contract, sectors, reading))
+  claim every i in 0..readings.size {
+    if result[i] is :used(sample) { is_sample_of(contract, readings[i], sample) }
+  }
+
+  standing = standings(readings)
+  List.filled_by(readings.size, i => match standing[i] {
+    :original => screen_one(contract, sectors, readings[i])
+    :repeat => :excluded(:repeat)
+    :conflicting => :excluded(:conflicting)
+  })
+}
+
+pub spec fn is_usable(contract: Contract, sectors: [Sector], reading: Reading) -> Bool {
+  is_undisturbed(contract.rules, sectors, reading)
+    and reading.power is some(power)
+    and is_plausible(contract.power_curve, power)
+    and reading.wind_speed is some(speed)
+    and promised_at(contract.power_curve, speed) is not none
 }
 
 // The turbine was free to do its best: nobody held it back, and neither did ice or a wake.
@@ -46,18 +71,8 @@ pub spec fn is_sample_of(contract: Contract, reading: Reading, sample: Sample) -
 }
 
 fn screen_one(contract: Contract, sectors: [Sector], reading: Reading) -> Fate {
-  claim if result is :used(sample) {
-    is_undisturbed(contract.rules, sectors, reading) and is_sample_of(contract, reading, sample)
-  }
-
-  // Good evidence isn't thrown away.
-  claim if is_undisturbed(contract.rules, sectors, reading)
-      and reading.power is some(power)
-      and is_plausible(contract.power_curve, power)
-      and reading.wind_speed is some(speed)
-      and promised_at(contract.power_curve, speed) is not none {
-    result is :used(_)
-  }
+  claim (result is :used(_)) == is_usable(contract, sectors, reading)
+  claim if result is :used(sample) { is_sample_of(contract, reading, sample) }
 
   status = reading.status else return :excluded(:missing_value)
   match status {

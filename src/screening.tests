@@ -53,3 +53,12 @@ test "wind for which nothing was promised is excluded" {
   expect fate_of(clean_reading(0, each(2.99, 15.01), 0)) == :excluded(:beyond_curve)
   expect fate_of(clean_reading(0, each(3, 15), 0)) is :used(_)
 }
+
+test "a period that's in the file twice is used once" {
+  expect screen_all([clean, clean]) == [fate_of(clean), :excluded(:repeat)]
+}
+
+test "a period isn't used if another row says that it was slowed down" {
+  expect screen_all([clean, Reading { ..clean, status: :slowdown }])
+    == [:excluded(:conflicting), :excluded(:conflicting)]
+}
