@@ -21,3 +21,5 @@ pub type Temperature = Celsius where -90 <= it <= 60
 
 pub type Percent = Decimal(2)
 pub type Share = Percent where 0 <= it <= 100
+
+pub type Hours = Decimal(2)
