@@ -23,3 +23,6 @@ pub type Percent = Decimal(2)
 pub type Share = Percent where 0 <= it <= 100
 
 pub type Hours = Decimal(2)
+
+// It has enough places to hold any Kilowatts times any Hours exactly.
+pub type KilowattHours = Decimal(5)

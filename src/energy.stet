@@ -1,0 +1,72 @@
+// Estimates a year's energy from the groups' means.
+//
+// The promise is averaged over the same readings as the output. So a turbine that follows its curve
+// scores 100%, even if a group's readings all lie at one edge of it.
+import ./contract { Contract, Rules }
+import ./curve { highest_speed, lowest_speed, promised_at }
+import ./groups { Group }
+import ./screening { Sample }
+import ./units { Hours, KilowattHours, Kilowatts, Percent }
+
+pub data AnnualEnergy {
+  measured: KilowattHours,  // In the groups that have enough readings.
+  promised: KilowattHours,  // In those same groups.
+  assumed: KilowattHours,   // What's promised in the other groups. It has no part in the verdict.
+}
+
+pub fn annual_energy(contract: Contract, groups: [Group]) -> AnnualEnergy {
+  AnnualEnergy {
+    measured: groups.sum(group => measured_energy(contract.rules, group)),
+    promised: groups.sum(group => promised_energy(contract.rules, group)),
+    assumed: groups.sum(group => assumed_energy(contract, group)),
+  }
+}
+
+// The whole year's energy, if the turbine keeps its promise where there's too little data to tell.
+pub fn AnnualEnergy.estimate(self) -> KilowattHours { @measured + @assumed }
+
+// It's rounded down, so that a miss never shows as the guaranteed figure. It's none if nothing was
+// promised.
+pub fn AnnualEnergy.percent_of_promise(self) -> Percent? {
+  Percent.from_ratio(@measured.units * 100, @promised.units, :floor)
+}
+
+pub fn has_enough_readings(rules: Rules, group: Group) -> Bool {
+  group.samples.size >= rules.min_readings_per_group
+}
+
+// The two means are rounded to a watt in the maker's favor, so that rounding can't cause a miss.
+pub fn mean_power(samples: [Sample]) -> Kilowatts {
+  require samples.size > 0
+
+  samples.sum(sample => sample.power).div(samples.size, :ceiling)
+}
+
+pub fn mean_promised(samples: [Sample]) -> Kilowatts {
+  require samples.size > 0
+
+  samples.sum(sample => sample.promised).div(samples.size, :floor)
+}
+
+fn measured_energy(rules: Rules, group: Group) -> KilowattHours {
+  if not has_enough_readings(rules, group) { return 0 }
+  energy_of(mean_power(group.samples), group.annual_hours)
+}
+
+fn promised_energy(rules: Rules, group: Group) -> KilowattHours {
+  if not has_enough_readings(rules, group) { return 0 }
+  energy_of(mean_promised(group.samples), group.annual_hours)
+}
+
+fn assumed_energy(contract: Contract, group: Group) -> KilowattHours {
+  if has_enough_readings(contract.rules, group) { return 0 }
+
+  // The center of a group at either end may be just beyond the curve.
+  curve = contract.power_curve
+  speed = group.center.clamp(lowest_speed(curve), highest_speed(curve))
+  energy_of(promised_at(curve, speed) else panic("it's within the curve"), group.annual_hours)
+}
+
+fn energy_of(power: Kilowatts, hours: Hours) -> KilowattHours {
+  KilowattHours.units(power.units * hours.units)
+}
