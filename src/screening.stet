@@ -45,6 +45,12 @@ pub fn screen(contract: Contract, sectors: [Sector], readings: [Reading]) -> Lis
   })
 }
 
+pub fn used_samples(fates: [Fate]) -> List<Sample> {
+  claim result.size == fates.count(fate => fate is :used(_))
+
+  fates.filter_map(fate => if fate is :used(sample) { sample } else { none })
+}
+
 pub spec fn is_usable(contract: Contract, sectors: [Sector], reading: Reading) -> Bool {
   is_undisturbed(contract.rules, sectors, reading)
     and reading.power is some(power)

@@ -1,0 +1,72 @@
+// The library's way in. Make a Contract and some Readings, in code or with `Contract.from_json` and
+// `readings.from_csv`, and pass them to `assess`.
+import ./contract { Contract }
+import ./energy { AnnualEnergy, annual_energy }
+import ./groups { Group, group_number, group_samples, samples_in }
+import ./readings { Reading }
+import ./screening { Fate, is_sample_of, is_undisturbed, screen, used_samples }
+import ./verdict { Verdict, judge, readings_needed }
+import ./wakes { Sector, disturbed_sectors }
+
+pub data Assessment {
+  verdict: Verdict,
+  readings_needed: Int,  // `verdict.hours_for` gives it in hours.
+  energy: AnnualEnergy,
+  groups: List<Group>,
+  sectors: List<Sector>,
+  fates: List<Fate>,  // One for each reading, in the same order.
+}
+
+// The readings may be in any order.
+pub fn assess(contract: Contract, readings: [Reading]) -> Assessment {
+  spec rules = contract.rules
+
+  // Every reading is either excluded, or is in one group with its own values.
+  claim result.fates.size == readings.size
+  claim result.groups.sum(group => group.samples.size) == result.fates.count(f => f is :used(_))
+  claim every group in result.groups {
+    group.samples == samples_in(rules.group_width, group.number, used_samples(result.fates))
+  }
+
+  claim every i in 0..readings.size {
+    if result.fates[i] is :used(sample) {
+      is_sample_of(contract, readings[i], sample)
+        and is_undisturbed(rules, result.sectors, readings[i])
+    }
+  }
+
+  // A period is used at most once, and never if any row says that it was slowed down.
+  claim every i in 0..readings.size {
+    every j in 0..readings.size {
+      if result.fates[i] is :used(_) and readings[j].start == readings[i].start {
+        readings[j].status != :slowdown and (j == i or result.fates[j] is :excluded(_))
+      }
+    }
+  }
+
+  // There's no pass or failure while a required wind speed has too few readings.
+  claim (result.verdict is :inconclusive) == (result.readings_needed > 0)
+  claim if result.verdict is not :inconclusive {
+    every number: Size {
+      if group_number(rules.group_width, rules.required_from) <= number
+          and number <= group_number(rules.group_width, rules.required_to) {
+        samples_in(rules.group_width, number, used_samples(result.fates)).size
+          >= rules.min_readings_per_group
+      }
+    }
+  }
+
+  reach = contract.rules.wake_reach_diameters
+  sectors = disturbed_sectors(contract.turbine, contract.neighbors, reach)
+  fates = screen(contract, sectors, readings)
+  groups = group_samples(contract, used_samples(fates))
+  energy = annual_energy(contract, groups)
+  Assessment {
+    verdict: judge(contract.rules, groups, energy),
+    readings_needed: readings_needed(contract.rules, groups),
+    energy,
+    groups,
+    sectors,
+    fates,
+  }
+}

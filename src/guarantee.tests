@@ -1,0 +1,156 @@
+import ./contract { Rules }
+import ./fixtures { clean_reading, small_contract, small_rules }
+import ./readings { Status }
+import ./units { Kilowatts, MetersPerSecond, Power, Speed }
+import ./verdict { shortfall }
+
+// Two readings in each required group, at the edges, from a turbine that gives this share.
+fn campaign(percent: Int) -> List<Reading> {
+  speeds: List<Speed> = [4.5, 4.6, 6.4, 6.49, 6.5, 7.49]
+  List.filled_by(speeds.size, i => {
+    clean_reading(i, speeds[i], Kilowatts.units((speeds[i] - 3).units * 20 * percent))
+  })
+}
+
+fn verdict_for(readings: [Reading]) -> Verdict { assess(small_contract(), readings).verdict }
+
+test "a turbine scores the share of its promise that it gives" {
+  percent = each(0, 94, 95, 100, 110)
+  assessment = assess(small_contract(), campaign(percent))
+  expect assessment.energy.percent_of_promise()?.units == percent * 100
+  expect assessment.verdict == if percent >= 95 { :met } else { :missed }
+}
+
+test "with no readings, every required group is needed" {
+  assessment = assess(small_contract(), [])
+  expect (assessment.verdict, assessment.readings_needed) == (:inconclusive, 6)
+}
+
+test "a copy of a reading doesn't fill a group" {
+  readings = campaign(100)
+  expect verdict_for(readings[1..] + [readings[1]]) == :inconclusive
+}
+
+test "a long slowdown neither fails a turbine nor fills a group" {
+  slowed = List.filled_by(500, i => Reading { ..clean_reading(100 + i, 5, 0), status: :slowdown })
+  expect verdict_for(campaign(100) + slowed) == :met
+  expect verdict_for(campaign(100)[1..] + slowed) == :inconclusive
+}
+
+test "poor output outside the required range counts once its group has enough readings" {
+  expect verdict_for(campaign(100) + [clean_reading(10, 12, 0)]) == :met
+  expect verdict_for(campaign(100) + [clean_reading(10, 12, 0), clean_reading(11, 12, 0)])
+    == :missed
+}
+
+// Generated readings have few periods and speeds, so that they collide and fill groups.
+type Period = Int where 0 <= it < 60
+type Wind = Speed where 4.3 <= it <= 8.6
+type Output = Power where 0 <= it <= 1200
+type Trouble = status(Status) | wake | frost | gap | storm
+data Draw { period: Period, wind: Wind, power: Output, trouble: Trouble? }
+
+fn Draw.reading(self) -> Reading {
+  clean = clean_reading(@period, @wind, @power)
+  match @trouble else return clean {
+    :status(status) => Reading { ..clean, status }
+    :wake => Reading { ..clean, wind_direction: 90 }
+    :frost => Reading { ..clean, temperature: -3 }
+    :gap => Reading { ..clean, power: none }
+    :storm => Reading { ..clean, wind_speed: 20 }
+  }
+}
+
+// Starting from a full campaign lets the generated readings reach all three verdicts.
+fn readings_from(draws: [Draw], percent: u8?) -> List<Reading> {
+  drawn = draws.map(draw => draw.reading())
+  if percent is some(share) { campaign(share) + drawn } else { drawn }
+}
+
+// The small contract's rules, worked out slowly and in floats. It calls none of the library.
+data Model { used: List<Bool>, readings_needed: Int, measured: F64, promised: F64 }
+
+fn model(readings: [Reading]) -> Model {
+  used = List.filled_by(readings.size, i => {
+    reading = readings[i]
+    readings.all(other => other.start != reading.start or other == reading)
+      and not readings[..i].has(reading)
+      and reading.status == :running
+      and reading.wind_direction != 90
+      and reading.temperature != -3
+      and reading.power is not none
+      and reading.wind_speed != 20
+  })
+
+  var result = Model { used, readings_needed: 0, measured: 0.0, promised: 0.0 }
+  for center in 4..=9 {
+    low = F64(center) - 0.5
+    var count = 0, power = 0.0, promise = 0.0
+    for i, reading in readings {
+      wind = F64(reading.wind_speed else panic("every draw has wind"))
+      if not used[i] or wind < low or wind >= low + 1.0 { continue }
+      count += 1
+      power += F64(reading.power else panic("a used reading has power"))
+      promise += (wind - 3.0) * 200.0
+    }
+
+    if 5 <= center <= 7 and count < 2 { result.readings_needed += 2 - count }
+    if count < 2 { continue }
+    hours = 8760.0 * ((-(low / 9.0).powi(2)).exp() - (-((low + 1.0) / 9.0).powi(2)).exp())
+    result.measured += hours * power / F64(count)
+    result.promised += hours * promise / F64(count)
+  }
+
+  result
+}
+
+test "it agrees with a plain model" (draws: List<Draw>, percent: u8?) {
+  readings = readings_from(draws, percent)
+  assessment = assess(small_contract(), readings)
+  expected = model(readings)
+  expect assessment.fates.map(fate => fate is :used(_)) == expected.used
+  expect assessment.readings_needed == expected.readings_needed
+
+  // In each of six groups, the library rounds up to 800 hours by 0.005 and up to 2,300 kW by 0.001.
+  tolerance = 6.0 * (0.005 * 2300.0 + 0.001 * 800.0)
+  expect (F64(assessment.energy.measured) - expected.measured).abs() <= tolerance
+  expect (F64(assessment.energy.promised) - expected.promised).abs() <= tolerance
+  margin = expected.measured - 0.95 * expected.promised
+  if expected.readings_needed > 0 {
+    expect assessment.verdict == :inconclusive
+  } else if margin.abs() > 2.0 * tolerance {
+    expect assessment.verdict == if margin > 0.0 { :met } else { :missed }
+  }
+}
+
+test "the order of the readings doesn't matter" (draws: List<Draw>, percent: u8?) {
+  readings = readings_from(draws, percent)
+  forward = assess(small_contract(), readings)
+  backward = assess(small_contract(), readings.reversed())
+  expect (forward.verdict, forward.energy) == (backward.verdict, backward.energy)
+}
+
+test "slowdowns in other periods change nothing" (draws: List<Draw>, extra: List<Draw>) {
+  readings = readings_from(draws, 100)
+  slowed = extra.map(draw => {
+    Reading { ..clean_reading(100 + draw.period, draw.wind, draw.power), status: :slowdown }
+  })
+
+  without = assess(small_contract(), readings)
+  expect Assessment { ..assess(small_contract(), slowed + readings), fates: without.fates }
+    == without
+}
+
+test "the data that's asked for gives a verdict, and no less does" (draws: List<Draw>, hours: u8) {
+  contract = small_contract(Rules { ..small_rules, min_total_hours: hours % 4 })
+  readings = readings_from(draws, none)
+  before = assess(contract, readings)
+  var speeds = before.groups.flat_map(g => List.filled(shortfall(contract.rules, g), g.center))
+  speeds.grow_to(before.readings_needed, MetersPerSecond(10))
+  more = List.filled_by(speeds.size, i => clean_reading(100 + i, speeds[i], 500))
+  expect more.size == before.readings_needed
+  expect assess(contract, readings + more).verdict != :inconclusive
+  if more.size > 0 {
+    expect assess(contract, readings + more[1..]).verdict == :inconclusive
+  }
+}
