@@ -2,11 +2,13 @@
 //
 // The promise is averaged over the same readings as the output. So a turbine that follows its curve
 // scores 100%, even if a group's readings all lie at one edge of it.
+part proofs/energy
+
 import ./contract { Contract, Rules }
 import ./curve { highest_speed, lowest_speed, promised_at }
 import ./groups { Group }
 import ./screening { Sample }
-import ./units { Hours, KilowattHours, Kilowatts, Percent }
+import ./units { Hours, KilowattHours, Kilowatts, Percent, Share }
 
 pub data AnnualEnergy {
   measured: KilowattHours,  // In the groups that have enough readings.
@@ -15,10 +17,37 @@ pub data AnnualEnergy {
 }
 
 pub fn annual_energy(contract: Contract, groups: [Group]) -> AnnualEnergy {
+  spec share = contract.rules.guaranteed_percent
+
+  // Neither weighing nor rounding turns good readings into a bad year, or bad ones into a good
+  // year.
+  claim if every group in groups { all_deliver(share, group.samples) } {
+    result.measured.units * 10_000 >= result.promised.units * share.units
+  }
+
+  claim if every group in groups { all_fall_short(share, group.samples) }
+      and any group in groups { has_enough_readings(contract.rules, group) } {
+    result.measured.units * 10_000 < result.promised.units * share.units
+  }
+
+  proof year_follows_samples(contract.rules, groups)
   AnnualEnergy {
     measured: groups.sum(group => measured_energy(contract.rules, group)),
     promised: groups.sum(group => promised_energy(contract.rules, group)),
     assumed: groups.sum(group => assumed_energy(contract, group)),
+  }
+}
+
+pub spec fn all_deliver(share: Share, samples: [Sample]) -> Bool {
+  every sample in samples {
+    sample.power.units * 10_000 >= sample.promised.units * share.units
+  }
+}
+
+// Each is short by two watts or more, which is what the rounding of the means can make up.
+pub spec fn all_fall_short(share: Share, samples: [Sample]) -> Bool {
+  every sample in samples {
+    (sample.power.units + 2) * 10_000 <= sample.promised.units * share.units
   }
 }
 
@@ -49,11 +78,15 @@ pub fn mean_promised(samples: [Sample]) -> Kilowatts {
 }
 
 fn measured_energy(rules: Rules, group: Group) -> KilowattHours {
+  claim result.units == exact_measured(rules, group)
+
   if not has_enough_readings(rules, group) { return 0 }
   energy_of(mean_power(group.samples), group.annual_hours)
 }
 
 fn promised_energy(rules: Rules, group: Group) -> KilowattHours {
+  claim result.units == exact_promised(rules, group)
+
   if not has_enough_readings(rules, group) { return 0 }
   energy_of(mean_promised(group.samples), group.annual_hours)
 }

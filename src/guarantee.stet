@@ -1,8 +1,8 @@
 // The library's way in. Make a Contract and some Readings, in code or with `Contract.from_json` and
 // `readings.from_csv`, and pass them to `assess`.
 import ./contract { Contract }
-import ./energy { AnnualEnergy, annual_energy }
-import ./groups { Group, group_number, group_samples, samples_in }
+import ./energy { AnnualEnergy, all_deliver, all_fall_short, annual_energy }
+import ./groups { Group, group_number, group_samples, is_required, numbers_rise, samples_in }
 import ./readings { Reading }
 import ./screening { Fate, is_sample_of, is_undisturbed, screen, used_samples }
 import ./verdict { Verdict, judge, readings_needed }
@@ -56,10 +56,28 @@ pub fn assess(contract: Contract, readings: [Reading]) -> Assessment {
     }
   }
 
+  // A good turbine is never failed, and a bad one is never passed.
+  claim if all_deliver(rules.guaranteed_percent, used_samples(result.fates)) {
+    result.verdict is not :missed
+  }
+
+  claim if all_fall_short(rules.guaranteed_percent, used_samples(result.fates)) {
+    result.verdict is not :met
+  }
+
   reach = contract.rules.wake_reach_diameters
   sectors = disturbed_sectors(contract.turbine, contract.neighbors, reach)
   fates = screen(contract, sectors, readings)
   groups = group_samples(contract, used_samples(fates))
+
+  // Some group is always required, so a verdict never rests on no readings at all.
+  proof numbers_rise(rules.group_width, rules.required_from, rules.required_to)
+  prove is_required(rules, group_number(rules.group_width, rules.required_from))
+  prove any group in groups { group.is_required }
+  prove if all_fall_short(rules.guaranteed_percent, used_samples(fates)) {
+    every group in groups { all_fall_short(rules.guaranteed_percent, group.samples) }
+  }
+
   energy = annual_energy(contract, groups)
   Assessment {
     verdict: judge(contract.rules, groups, energy),

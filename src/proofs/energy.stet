@@ -1,0 +1,89 @@
+// Why a year's energy is on the same side of the guarantee as all of its samples. The comparison is
+// carried from the samples to their sums, then to a group's energy, and then to the year's.
+part of energy
+
+spec fn total_power(samples: [Sample]) -> Int { samples.sum(sample => sample.power.units) }
+spec fn total_promised(samples: [Sample]) -> Int { samples.sum(sample => sample.promised.units) }
+
+spec fn exact_measured(rules: Rules, group: Group) -> Int {
+  if group.samples.size < rules.min_readings_per_group { return 0 }
+  total_power(group.samples).ceil_div(group.samples.size) * group.annual_hours.units
+}
+
+spec fn exact_promised(rules: Rules, group: Group) -> Int {
+  if group.samples.size < rules.min_readings_per_group { return 0 }
+  total_promised(group.samples).floor_div(group.samples.size) * group.annual_hours.units
+}
+
+proof fn sums_follow_samples(share: Share, samples: [Sample]) {
+  claim if all_deliver(share, samples) {
+    total_power(samples) * 10_000 >= total_promised(samples) * share.units
+  }
+
+  claim if all_fall_short(share, samples) {
+    (total_power(samples) + 2 * samples.size) * 10_000 <= total_promised(samples) * share.units
+  }
+
+  if samples.size > 0 { sums_follow_samples(share, samples[..samples.size - 1]) }
+}
+
+proof fn means_follow_sums(share: Int, power: Int, promised: Int, count: Int) {
+  require 0 <= share <= 10_000 and count > 0
+  claim if power * 10_000 >= promised * share {
+    power.ceil_div(count) * 10_000 >= promised.floor_div(count) * share
+  }
+
+  claim if (power + 2 * count) * 10_000 <= promised * share {
+    power.ceil_div(count) * 10_000 < promised.floor_div(count) * share
+  }
+
+  // Rounding moves each mean by less than one.
+  high = power.ceil_div(count)
+  low = promised.floor_div(count)
+  prove (high + 1) * count < power + 2 * count
+  prove promised <= (low + 1) * count
+  prove promised * share <= (low + 1) * count * share
+  prove if (power + 2 * count) * 10_000 <= promised * share {
+    ((low + 1) * share - (high + 1) * 10_000) * count > 0
+  }
+
+  prove if (power + 2 * count) * 10_000 <= promised * share {
+    (low + 1) * share > (high + 1) * 10_000
+  }
+}
+
+proof fn group_follows_samples(rules: Rules, group: Group) {
+  spec share = rules.guaranteed_percent
+  spec surplus = exact_measured(rules, group) * 10_000 - exact_promised(rules, group) * share.units
+
+  claim if all_deliver(share, group.samples) { surplus >= 0 }
+  claim if all_fall_short(share, group.samples) {
+    if has_enough_readings(rules, group) { surplus < 0 } else { surplus == 0 }
+  }
+
+  samples = group.samples
+  if samples.size > 0 {
+    sums_follow_samples(share, samples)
+    means_follow_sums(share.units, total_power(samples), total_promised(samples), samples.size)
+  }
+}
+
+proof fn year_follows_samples(rules: Rules, groups: [Group]) {
+  spec share = rules.guaranteed_percent
+  spec surplus = groups.sum(group => exact_measured(rules, group)) * 10_000
+    - groups.sum(group => exact_promised(rules, group)) * share.units
+
+  claim if every group in groups { all_deliver(share, group.samples) } { surplus >= 0 }
+  claim if every group in groups { all_fall_short(share, group.samples) } {
+    if any group in groups { has_enough_readings(rules, group) } {
+      surplus < 0
+    } else {
+      surplus == 0
+    }
+  }
+
+  if groups.size > 0 {
+    year_follows_samples(rules, groups[..groups.size - 1])
+    group_follows_samples(rules, groups[groups.size - 1])
+  }
+}
