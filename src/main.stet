@@ -1,21 +1,27 @@
-// turbine-test CONTRACT READINGS
+// turbine-test CONTRACT READINGS [--output summary|json|audit]
 //
 // Reads the two files, passes them to the library, and prints what it found.
 import cli
 import io
 import system
 import ./contract { Contract }
+import ./exports
 import ./guarantee { assess }
 import ./readings
 import ./summary
 
 // Judges whether a wind turbine meets its promised power curve.
 data Options {
-  contract: cli.File,  // the site, the promised curve and the test's rules, in JSON
-  readings: cli.File,  // the ten-minute readings, in CSV
+  contract: cli.File,         // the site, the promised curve and the test's rules, in JSON
+  readings: cli.File,         // the ten-minute readings, in CSV
+  output: Output = :summary,  // audit lists what became of each reading
 }
 
-Options is cli.Cli { contract as "CONTRACT", readings as "READINGS" }
+type Output = summary | json | audit
+
+Options is cli.Cli {
+  contract as "CONTRACT", readings as "READINGS", output as "--output"
+}
 
 type BadInput { message: Text }
 
@@ -28,7 +34,12 @@ fn run(options: Options) -> Text {
     fail BadInput { message: "readings: {e}" }
   }
 
-  summary.to_text(terms, assess(terms, all))
+  assessment = assess(terms, all)
+  match options.output {
+    :summary => summary.to_text(terms, assessment)
+    :json => exports.to_json(terms, assessment)
+    :audit => exports.to_audit_csv(terms, all, assessment.fates)
+  }
 }
 
 fn report_error(exit_code: u8, message: Str) -> u8 {

@@ -1,4 +1,5 @@
 // These tests run the real main on a simulated machine.
+import json
 import server/scenarios { CommandResult, run_command, write_file }
 
 const contract_json = """
@@ -83,5 +84,36 @@ test "bad input gets a message and no verdict" with scenarios {
       == refused(`contract: "rules.guaranteed_percent": must be 0 to 100`)
     expect run_command("contract nothing") == refused(`readings: "nothing": no such file or folder`)
     expect run_command("contract").exit_code == 2
+  })
+}
+
+test "the audit has a row for each reading, in UTC" with scenarios {
+  expected = """
+    time,fate,group,reason
+    2026-03-01T00:00:00Z,used,7.00,
+    2026-03-01T00:10:00Z,excluded,,slowdown
+    2026-03-01T00:20:00Z,excluded,,wake
+    2026-03-01T00:00:00Z,excluded,,repeat
+
+    """
+  with_tool(() => {
+    write_file("twice", readings_csv + "2026-03-01T01:00:00+01:00,running,7,270,720,5\n")
+    expect run_command("contract twice --output audit") == CommandResult { stdout: expected }
+  })
+}
+
+test "the JSON has the verdict, the figures and what's needed" with scenarios {
+  with_tool(() => {
+    document = json.parse(run_command("contract readings --output json").stdout)
+    expect document.at("verdict").text() == "inconclusive"
+    expect document.at("hours_needed").float() == 0.17
+    expect document.at("percent_of_promise").float() == 90.0
+    expect document.at("measured_kwh").float() == 594_237.6
+    expect document.at("promised_kwh").float() == 660_264.0
+    expect document.at("used").int() == 1
+    expect document.at("excluded").at("slowdown").int() == 1
+    expect document.at("wake_sectors").item(0).at("last").float() == 116.5
+    expect document.at("groups").item(1).at("mean_kw").float() == 720.0
+    expect document.at("groups").item(2).at("hours_needed").float() == 0.17
   })
 }

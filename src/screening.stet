@@ -51,6 +51,10 @@ pub fn used_samples(fates: [Fate]) -> List<Sample> {
   fates.filter_map(fate => if fate is :used(sample) { sample } else { none })
 }
 
+pub fn count_excluded(fates: [Fate], reason: Reason) -> Int {
+  fates.count(fate => fate == :excluded(reason))
+}
+
 pub spec fn is_usable(contract: Contract, sectors: [Sector], reading: Reading) -> Bool {
   is_undisturbed(contract.rules, sectors, reading)
     and reading.power is some(power)

@@ -5,7 +5,7 @@ import ./contract { Contract, Rules }
 import ./energy { AnnualEnergy, has_enough_readings, mean_power, mean_promised }
 import ./groups { Group }
 import ./guarantee { Assessment }
-import ./screening { Fate, Reason }
+import ./screening { Fate, Reason, count_excluded }
 import ./units { KilowattHours, Kilowatts }
 import ./verdict { hours_for, shortfall }
 import ./wakes { Sector }
@@ -53,7 +53,7 @@ fn energy_section(rules: Rules, assessment: Assessment) -> Text {
 fn readings_section(fates: [Fate]) -> Text {
   var rows: List<List<Text>> = [["  used", "{fates.count(fate => fate is :used(_))}"]]
   for reason in Reason.all {
-    count = fates.count(fate => fate == :excluded(reason))
+    count = count_excluded(fates, reason)
     if count > 0 { rows.push(["  {reason.label}", "{count}"]) }
   }
 
