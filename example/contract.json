@@ -22,6 +22,7 @@
     "guaranteed_percent": 97,
     "required_from": 4,
     "required_to": 16,
-    "min_readings_per_group": 6
+    "min_readings_per_group": 6,
+    "reference_air_density": 1.225
   }
 }

@@ -1,5 +1,6 @@
 // What the two sides agreed on: the site, the promise and the rules of the test.
 import json { Json }
+import ./air { Density }
 import ./curve { Curve, highest_speed, lowest_speed }
 import ./units { Share, Speed, Temperature }
 import ./wakes { Reach, Turbine }
@@ -34,6 +35,7 @@ pub data Rules {
   wake_reach_diameters: Reach = 20,
   icing_max_temperature: Temperature = 2,
   icing_min_humidity: Share = 80,
+  reference_air_density: Density? = none,  // Without it, wind speeds are taken as they are.
 } where required_from <= required_to, "required_from is above required_to"
 
 pub type Width = Speed where it > 0

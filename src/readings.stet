@@ -2,8 +2,8 @@
 import csv { DecimalMark }
 import time
 import ./units {
-  Celsius, Degrees, Direction, Kilowatts, MetersPerSecond, Percent, Power, Share, Speed,
-  Temperature,
+  Celsius, Degrees, Direction, Hectopascals, Kilowatts, MetersPerSecond, Percent, Power, Pressure,
+  Share, Speed, Temperature,
 }
 
 pub const period = 10m
@@ -22,6 +22,7 @@ pub data Reading {
   power: Power?,
   temperature: Temperature?,
   humidity: Share? = none,
+  pressure: Pressure? = none,
 }
 
 pub data MissingColumn { column: Text }
@@ -62,7 +63,7 @@ pub fn from_csv(text: Str) -> List<Reading> {
   readings
 }
 
-const optional_columns: [Str] = ["humidity"]
+const optional_columns: [Str] = ["humidity", "pressure"]
 
 // Without this, a wrong file that has no rows would pass for one with no readings.
 fn check_header(names: [Text]) {
@@ -80,6 +81,7 @@ data Row {
   power: Text,
   temperature: Text,
   humidity: Text = "",
+  pressure: Text = "",
 }
 
 Row is csv.Csv
@@ -94,6 +96,7 @@ fn Row.to_reading(self, mark: DecimalMark) -> Reading {
     power: parse_power(@power, mark),
     temperature: parse_temperature(@temperature, mark),
     humidity: parse_share(@humidity, mark),
+    pressure: parse_pressure(@pressure, mark),
   }
 }
 
@@ -121,6 +124,10 @@ fn parse_temperature(cell: Str, mark: DecimalMark) -> Temperature? {
 
 fn parse_share(cell: Str, mark: DecimalMark) -> Share? {
   Share.of(try parse_number<Percent>(cell, mark))
+}
+
+fn parse_pressure(cell: Str, mark: DecimalMark) -> Pressure? {
+  Pressure.of(try parse_number<Hectopascals>(cell, mark))
 }
 
 // Rounds to D's places. The other decimal mark is refused, since it may be marking thousands: a

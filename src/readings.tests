@@ -36,7 +36,7 @@ test "a number that may have a thousands mark is refused" {
   }
 }
 
-test "columns are found by name, and only humidity may be left out" {
+test "columns are found by name, and humidity may be left out" {
   text = "power,pitch,time,temperature,wind_direction,wind_speed,status\n"
     + "1500.5,2,2026-01-31T22:50:00Z,-1.5,270,8.25,running"
   expect from_csv(text) == [Reading { ..typical(), humidity: none }]
@@ -53,6 +53,12 @@ test "a sensor that dropped out leaves a gap" {
     power: none,
     temperature: none,
   }
+}
+
+test "pressure is read if it has a column" {
+  text = header.replace("humidity", "pressure") + "2026-01-31T22:50:00Z,running,8,270,1,5,"
+  expect from_csv(text + "1013.2")[0].pressure == 1013.2
+  expect from_csv(text + "101320")[0].pressure is none
 }
 
 test "360 degrees is north" {

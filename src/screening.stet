@@ -1,4 +1,5 @@
 // Decides which readings are fit to judge the turbine by.
+import ./air
 import ./contract { Contract, Rules }
 import ./curve { Curve, PromisedPower, promised_at }
 import ./duplicates { is_original, standings }
@@ -59,7 +60,7 @@ pub spec fn is_usable(contract: Contract, sectors: [Sector], reading: Reading) -
   is_undisturbed(contract.rules, sectors, reading)
     and reading.power is some(power)
     and is_plausible(contract.power_curve, power)
-    and reading.wind_speed is some(speed)
+    and comparable_speed(contract.rules, reading) is some(speed)
     and promised_at(contract.power_curve, speed) is not none
 }
 
@@ -76,7 +77,7 @@ pub spec fn is_undisturbed(rules: Rules, sectors: [Sector], reading: Reading) ->
 // The sample has the reading's own values, and the promise for its wind.
 pub spec fn is_sample_of(contract: Contract, reading: Reading, sample: Sample) -> Bool {
   reading.power == sample.power
-    and reading.wind_speed == sample.wind_speed
+    and comparable_speed(contract.rules, reading) == sample.wind_speed
     and promised_at(contract.power_curve, sample.wind_speed) == sample.promised
 }
 
@@ -92,7 +93,7 @@ fn screen_one(contract: Contract, sectors: [Sector], reading: Reading) -> Fate {
     :running => {}
   }
 
-  wind_speed = reading.wind_speed else return :excluded(:missing_value)
+  wind_speed = comparable_speed(contract.rules, reading) else return :excluded(:missing_value)
   direction = reading.wind_direction else return :excluded(:missing_value)
   power = reading.power else return :excluded(:missing_value)
   temperature = reading.temperature else return :excluded(:missing_value)
@@ -101,6 +102,15 @@ fn screen_one(contract: Contract, sectors: [Sector], reading: Reading) -> Fate {
   if not is_plausible(contract.power_curve, power) { return :excluded(:implausible_power) }
   promised = promised_at(contract.power_curve, wind_speed) else return :excluded(:beyond_curve)
   :used(Sample { wind_speed, power, promised })
+}
+
+// The speed to look up in the promised curve. It's none if a value that it takes is missing.
+fn comparable_speed(rules: Rules, reading: Reading) -> Speed? {
+  claim if rules.reference_air_density is none { result == reading.wind_speed }
+
+  reference = rules.reference_air_density else return reading.wind_speed
+  density = air.density(try reading.temperature, try reading.pressure)
+  air.equivalent_speed(try reading.wind_speed, density, reference)
 }
 
 // Cold air counts as icing unless it's known to have been dry.

@@ -1,4 +1,4 @@
-import ./fixtures { clean_reading, small_contract }
+import ./fixtures { clean_reading, small_contract, small_rules }
 
 const clean = clean_reading(0, 8, 900)
 
@@ -61,4 +61,14 @@ test "a period that's in the file twice is used once" {
 test "a period isn't used if another row says that it was slowed down" {
   expect screen_all([clean, Reading { ..clean, status: :slowdown }])
     == [:excluded(:conflicting), :excluded(:conflicting)]
+}
+
+// At 30 °C and 990 hPa the density is 1.138, so 8 m/s carries what 7.81 m/s does at 1.225.
+test "with a reference density, the promise is for the corrected speed" {
+  contract = small_contract(Rules { ..small_rules, reference_air_density: 1.225 })
+  warm = Reading { ..clean, temperature: 30, pressure: 990 }
+  corrected = Sample { wind_speed: 7.81, power: 900, promised: 962 }
+  expect screen(contract, [], [warm]) == [:used(corrected)]
+  expect screen(contract, [], [Reading { ..warm, pressure: none }]) == [:excluded(:missing_value)]
+  expect fate_of(warm) == fate_of(clean)
 }

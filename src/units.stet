@@ -26,3 +26,6 @@ pub type Hours = Decimal(2)
 
 // It has enough places to hold any Kilowatts times any Hours exactly.
 pub type KilowattHours = Decimal(5)
+
+pub type Hectopascals = Decimal(1)
+pub type Pressure = Hectopascals where 400 <= it <= 1100
