@@ -48,6 +48,9 @@ pub fn screen(contract: Contract, sectors: [Sector], readings: [Reading]) -> Lis
 
 pub fn used_samples(fates: [Fate]) -> List<Sample> {
   claim result.size == fates.count(fate => fate is :used(_))
+  claim every sample: Sample {
+    result.count(other => other == sample) == fates.count(fate => fate == :used(sample))
+  }
 
   fates.filter_map(fate => if fate is :used(sample) { sample } else { none })
 }
