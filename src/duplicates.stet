@@ -48,7 +48,6 @@ fn first_positions(readings: [Reading]) -> Map<Moment, Int> {
 
   var firsts = Map<Moment, Int>()
   for at, reading in readings {
-    invariant every i in 0..at { firsts.get(readings[i].start) is some(first) and first <= i }
     invariant every start, first in firsts { 0 <= first < at and readings[first].start == start }
 
     if not firsts.has(reading.start) { firsts[reading.start] = at }

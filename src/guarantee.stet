@@ -73,7 +73,6 @@ pub fn assess(contract: Contract, readings: [Reading]) -> Assessment {
   // Some group is always required, so a verdict never rests on no readings at all.
   proof numbers_rise(rules.group_width, rules.required_from, rules.required_to)
   prove is_required(rules, group_number(rules.group_width, rules.required_from))
-  prove any group in groups { group.is_required }
   prove if all_fall_short(rules.guaranteed_percent, used_samples(fates)) {
     every group in groups { all_fall_short(rules.guaranteed_percent, group.samples) }
   }

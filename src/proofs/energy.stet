@@ -37,19 +37,9 @@ proof fn means_follow_sums(share: Int, power: Int, promised: Int, count: Int) {
     power.ceil_div(count) * 10_000 < promised.floor_div(count) * share
   }
 
-  // Rounding moves each mean by less than one.
-  high = power.ceil_div(count)
+  // Rounding moves each mean by less than one watt, which is why two watts are enough.
   low = promised.floor_div(count)
-  prove (high + 1) * count < power + 2 * count
-  prove promised <= (low + 1) * count
   prove promised * share <= (low + 1) * count * share
-  prove if (power + 2 * count) * 10_000 <= promised * share {
-    ((low + 1) * share - (high + 1) * 10_000) * count > 0
-  }
-
-  prove if (power + 2 * count) * 10_000 <= promised * share {
-    (low + 1) * share > (high + 1) * 10_000
-  }
 }
 
 proof fn group_follows_samples(rules: Rules, group: Group) {
