@@ -19,3 +19,27 @@ SPEC.md is a brief, so these were decided here. The owner should check them agai
 5. I'm told exactly how much data is still needed, and at which wind speeds.
 6. A turbine that delivers the guaranteed share in every usable period is never failed, and one that
    falls short of it in every usable period is never passed.
+
+## Other rules
+- Identical rows for one period are used once. If a period's rows differ, all of them are excluded.
+- A reading is excluded if its status, wind, power or temperature is blank, not a number or impossible.
+  So is one with no pressure, when the contract has a reference density.
+- The whole file is refused, with the line, for a time that's unreadable or off the ten-minute marks, an
+  unknown status, a row of the wrong length, or a number with the other decimal mark (it may be marking
+  thousands). A row of blank cells isn't a reading.
+- Power below -5% or above 150% of the curve's highest point is excluded as a meter's fault.
+- Wind below the curve's first point or above its last is excluded. Between points the promise is linear.
+- Readings are rounded to 0.01 m/s, a watt, 0.1 degree, 0.1 °C, 0.01% humidity and 0.1 hPa. A contract
+  with finer numbers than these, or with an unknown field, is refused.
+- A neighbor disturbs a sector 1.3 × atan(2.5 D / L + 0.15) + 10 degrees wide, where D is its rotor's
+  diameter and L its distance. The edges are included. Every neighbor is taken to be running, and the
+  wind to be measured at the tested turbine, so a separate mast's own wakes aren't considered.
+- Groups are centered on multiples of the width, and a speed halfway between two goes in the higher.
+  A group is required if it holds any required speed.
+- Annual energy is each group's mean power times its hours in a year of 8,760, and at least 0.01 hours.
+  The promise is averaged over the same readings. Both means are rounded to a watt in the maker's favor.
+- Exactly the guaranteed share is a pass. The share that's shown is rounded down.
+- A group that isn't required and has too few readings is left out of both sides of the comparison.
+  Its readings still count as used, and toward the total hours.
+- The hours still needed are usable hours at the right wind speeds. Collecting them takes longer.
+- The density correction is for a turbine with pitch control, and treats the air as dry.
