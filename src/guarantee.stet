@@ -1,11 +1,12 @@
 // The library's way in. Make a Contract and some Readings, in code or with `Contract.from_json` and
 // `readings.from_csv`, and pass them to `assess`.
 import ./contract { Contract }
+import ./duplicates { is_original }
 import ./energy { AnnualEnergy, all_deliver, all_fall_short, annual_energy }
 import ./groups { Group, group_number, group_samples, is_required, numbers_rise, samples_in }
 import ./readings { Reading }
-import ./screening { Fate, is_sample_of, is_undisturbed, screen, used_samples }
-import ./verdict { Verdict, judge, readings_needed }
+import ./screening { Fate, is_sample_of, is_undisturbed, is_usable, screen, used_samples }
+import ./verdict { Verdict, has_enough_evidence, judge, readings_needed }
 import ./wakes { Sector, disturbed_sectors }
 
 pub data Assessment {
@@ -35,6 +36,13 @@ pub fn assess(contract: Contract, readings: [Reading]) -> Assessment {
     }
   }
 
+  // Good evidence isn't thrown away.
+  claim every i in 0..readings.size {
+    if is_original(readings, i) and is_usable(contract, result.sectors, readings[i]) {
+      result.fates[i] is :used(_)
+    }
+  }
+
   // A period is used at most once, and never if any row says that it was slowed down.
   claim every i in 0..readings.size {
     every j in 0..readings.size {
@@ -55,6 +63,10 @@ pub fn assess(contract: Contract, readings: [Reading]) -> Assessment {
       }
     }
   }
+
+  // Nor is a verdict held back once the contract's rules are satisfied.
+  claim (result.verdict is not :inconclusive) == has_enough_evidence(rules, result.groups)
+  claim every group in result.groups { group.is_required == is_required(rules, group.number) }
 
   // A good turbine is never failed, and a bad one is never passed.
   claim if all_deliver(rules.guaranteed_percent, used_samples(result.fates)) {
