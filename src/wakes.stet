@@ -28,19 +28,26 @@ pub fn Turbine.stands_apart_from(self, other: Turbine) -> Bool {
 }
 
 pub fn disturbed_sectors(tested: Turbine, neighbors: [Turbine], reach: Reach) -> List<Sector> {
-  neighbors.filter_map(neighbor => disturbed_sector(tested, neighbor, reach))
+  near = neighbors.filter(neighbor => is_within_reach(tested, neighbor, reach))
+  near.map(neighbor => disturbed_sector(tested, neighbor))
+}
+
+// It compares exact squares, since a float's root can put a neighbor at the reach just beyond it.
+fn is_within_reach(tested: Turbine, neighbor: Turbine, reach: Reach) -> Bool {
+  east: i128 = (neighbor.east - tested.east).units
+  north: i128 = (neighbor.north - tested.north).units
+  limit: i128 = (neighbor.rotor_diameter * reach).units
+  east * east + north * north <= limit * limit
 }
 
 // The width is from IEC 61400-12-1, annex A. The edges are rounded outward, to exclude a reading
 // that's in doubt.
-fn disturbed_sector(tested: Turbine, neighbor: Turbine, reach: Reach) -> Sector? {
+fn disturbed_sector(tested: Turbine, neighbor: Turbine) -> Sector {
   require tested.stands_apart_from(neighbor)
 
   east = F64(neighbor.east - tested.east)
   north = F64(neighbor.north - tested.north)
   distance = (east * east + north * north).sqrt()
-  if distance > F64(neighbor.rotor_diameter * reach) { return none }
-
   bearing = east.atan2(north).to_degrees()
   width = 1.3 * (2.5 * F64(neighbor.rotor_diameter) / distance + 0.15).atan().to_degrees() + 10.0
   Sector {

@@ -33,6 +33,19 @@ test "a neighbor beyond the reach disturbs nothing" {
   expect sector_at(2001, 0, reach: 21) is not none
 }
 
+// In floats, the distance of 1,714 m came out as 1714.0000000000002.
+test "a neighbor that's exactly at the reach disturbs the wind" {
+  neighbor = Turbine {
+    name: "T2",
+    east: tested.east + 1028.4,
+    north: tested.north + 1371.2,
+    rotor_diameter: 85.7,
+  }
+
+  expect disturbed_sectors(tested, [neighbor], 20).size == 1
+  expect disturbed_sectors(tested, [Turbine { ..neighbor, east: neighbor.east + 0.01 }], 20) == []
+}
+
 type Offset = Int where -1400 <= it <= 1400
 
 test "wind from a neighbor is disturbed, and wind toward it isn't" (east: Offset, north: Offset) {
