@@ -7,7 +7,7 @@ import ./groups { Group, group_number, group_samples, is_required, numbers_rise,
 import ./readings { Reading }
 import ./screening { Fate, is_sample_of, is_undisturbed, is_usable, screen, used_samples }
 import ./verdict { Verdict, has_enough_evidence, judge, readings_needed }
-import ./wakes { Sector, disturbed_sectors }
+import ./wakes { Sector, disturbed_sector, disturbed_sectors, is_near }
 
 pub data Assessment {
   verdict: Verdict,
@@ -33,6 +33,31 @@ pub fn assess(contract: Contract, readings: [Reading]) -> Assessment {
     if result.fates[i] is :used(sample) {
       is_sample_of(contract, readings[i], sample)
         and is_undisturbed(rules, result.sectors, readings[i])
+    }
+  }
+
+  // No reading is used in the wake of any neighbor that's within the contract's reach.
+  claim every i in 0..readings.size {
+    if result.fates[i] is :used(_) and readings[i].wind_direction is some(direction) {
+      every neighbor in contract.neighbors {
+        if is_near(contract.turbine, neighbor, rules.wake_reach_diameters) {
+          not disturbed_sector(contract.turbine, neighbor).covers(direction)
+        }
+      }
+    }
+  }
+
+  // The sectors are those neighbors' wakes, and nothing else.
+  claim every neighbor in contract.neighbors {
+    if is_near(contract.turbine, neighbor, rules.wake_reach_diameters) {
+      result.sectors.has(disturbed_sector(contract.turbine, neighbor))
+    }
+  }
+
+  claim every sector in result.sectors {
+    any neighbor in contract.neighbors {
+      is_near(contract.turbine, neighbor, rules.wake_reach_diameters)
+        and sector == disturbed_sector(contract.turbine, neighbor)
     }
   }
 

@@ -1,8 +1,9 @@
 import ./contract { Rules }
 import ./fixtures { clean_reading, small_contract, small_rules }
 import ./readings { Status }
-import ./units { Kilowatts, MetersPerSecond, Power, Speed }
+import ./units { Degrees, Kilowatts, Meters, MetersPerSecond, Power, Speed }
 import ./verdict { shortfall }
+import ./wakes { Turbine }
 
 // Two readings in each required group, at the edges, from a turbine that gives this share.
 fn campaign(percent: Int) -> List<Reading> {
@@ -41,6 +42,22 @@ test "poor output outside the required range counts once its group has enough re
   expect verdict_for(campaign(100) + [clean_reading(10, 12, 0)]) == :met
   expect verdict_for(campaign(100) + [clean_reading(10, 12, 0), clean_reading(11, 12, 0)])
     == :missed
+}
+
+// The neighbors stand on the compass points, 10, 20, 30 and 40 diameters away.
+test "each neighbor within the contract's reach disturbs the wind" {
+  neighbors = [(0, 1000), (2000, 0), (0, -3000), (-4000, 0)].map(((east, north)) => {
+    Turbine { name: "T", east: Meters(east), north: Meters(north), rotor_diameter: 100 }
+  })
+
+  readings = List.filled_by(4, i => {
+    Reading { ..clean_reading(i, 8, 900), wind_direction: Degrees(i * 90) }
+  })
+
+  reach = each(9, 10, 20, 29, 30, 40, 1000)
+  rules = Rules { ..small_rules, wake_reach_diameters: reach }
+  fates = assess(Contract { ..small_contract(rules), neighbors }, readings).fates
+  expect fates.map(fate => fate == :excluded(:wake)) == [10, 20, 30, 40].map(far => far <= reach)
 }
 
 // Generated readings have few periods and speeds, so that they collide and fill groups.

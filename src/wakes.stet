@@ -28,12 +28,34 @@ pub fn Turbine.stands_apart_from(self, other: Turbine) -> Bool {
 }
 
 pub fn disturbed_sectors(tested: Turbine, neighbors: [Turbine], reach: Reach) -> List<Sector> {
+  // Each neighbor that's near enough has its sector, and there are no others.
+  claim every neighbor in neighbors {
+    if is_near(tested, neighbor, reach) { result.has(disturbed_sector(tested, neighbor)) }
+  }
+
+  claim every sector in result {
+    any neighbor in neighbors {
+      is_near(tested, neighbor, reach) and sector == disturbed_sector(tested, neighbor)
+    }
+  }
+
   near = neighbors.filter(neighbor => is_within_reach(tested, neighbor, reach))
   near.map(neighbor => disturbed_sector(tested, neighbor))
 }
 
+// The neighbor is no more than `reach` of its own rotor diameters away.
+pub spec fn is_near(tested: Turbine, neighbor: Turbine, reach: Reach) -> Bool {
+  square(neighbor.east.units - tested.east.units)
+      + square(neighbor.north.units - tested.north.units)
+    <= square(neighbor.rotor_diameter.units * reach)
+}
+
+spec fn square(length: Int) -> Int { length * length }
+
 // It compares exact squares, since a float's root can put a neighbor at the reach just beyond it.
 fn is_within_reach(tested: Turbine, neighbor: Turbine, reach: Reach) -> Bool {
+  claim result == is_near(tested, neighbor, reach)
+
   east: i128 = (neighbor.east - tested.east).units
   north: i128 = (neighbor.north - tested.north).units
   limit: i128 = (neighbor.rotor_diameter * reach).units
@@ -42,7 +64,7 @@ fn is_within_reach(tested: Turbine, neighbor: Turbine, reach: Reach) -> Bool {
 
 // The width is from IEC 61400-12-1, annex A. The edges are rounded outward, to exclude a reading
 // that's in doubt.
-fn disturbed_sector(tested: Turbine, neighbor: Turbine) -> Sector {
+pub fn disturbed_sector(tested: Turbine, neighbor: Turbine) -> Sector {
   require tested.stands_apart_from(neighbor)
 
   east = F64(neighbor.east - tested.east)

@@ -55,3 +55,25 @@ test "wind from a neighbor is disturbed, and wind toward it isn't" (east: Offset
   expect sector.covers(to_direction(bearing, :half_even))
   expect not sector.covers(to_direction(bearing + 180.0, :half_even))
 }
+
+// It measures each wind's angle from the neighbor by a dot product, and works out no bearing.
+test "a sector has the standard's width, for any neighbor" (neighbor: Turbine, is_close: Bool) {
+  east = if is_close { neighbor.east % 3000 } else { neighbor.east }
+  north = if is_close { neighbor.north % 3000 } else { neighbor.north }
+  if east == 0 and north == 0 { return }
+  origin = Turbine { ..tested, east: 0, north: 0 }
+  sector = disturbed_sector(origin, Turbine { ..neighbor, east, north })
+  expect sector.neighbor == neighbor.name
+
+  distance = F64(east).hypot(F64(north))
+  half_width =
+    0.65 * (2.5 * F64(neighbor.rotor_diameter) / distance + 0.15).atan().to_degrees() + 5.0
+  for tenths in 0..3600 {
+    wind = (F64(tenths) / 10.0).to_radians()
+    along = (wind.sin() * F64(east) + wind.cos() * F64(north)) / distance
+    angle = along.clamp(-1.0, 1.0).acos().to_degrees()
+    is_covered = sector.covers(Degrees.units(tenths))
+    if angle <= half_width { expect is_covered }
+    if angle > half_width + 0.1 { expect not is_covered }
+  }
+}
