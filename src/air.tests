@@ -8,3 +8,23 @@ test "dense air counts as faster wind, and thin air as slower" {
   expect equivalent_speed(10, 0.729, 1.0) == 9
   expect equivalent_speed(100, 1.331, 1.0) is none
 }
+
+test "density follows the gas law in any weather" (temperature: Temperature, pressure: Pressure) {
+  // It's scaled from the standard atmosphere, so it shares no gas constant with the code.
+  expected = 1.225 * (F64(pressure) / 1013.25) * (288.15 / (F64(temperature) + 273.15))
+  expect (density(temperature, pressure) / expected - 1.0).abs() < 0.00002
+}
+
+test "the corrected speed is the nearest that carries the same power" (
+  speed: Speed,
+  actual: Density,
+  reference: Density,
+) {
+  carried = actual * F64(speed).powi(3)
+  if equivalent_speed(speed, actual, reference) is some(corrected) {
+    expect reference * (F64(corrected) - 0.005001).powi(3) <= carried
+    expect reference * (F64(corrected) + 0.005001).powi(3) >= carried
+  } else {
+    expect reference * F64(100.004999).powi(3) <= carried
+  }
+}

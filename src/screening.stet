@@ -62,8 +62,8 @@ pub fn count_excluded(fates: [Fate], reason: Reason) -> Int {
 pub spec fn is_usable(contract: Contract, sectors: [Sector], reading: Reading) -> Bool {
   is_undisturbed(contract.rules, sectors, reading)
     and reading.power is some(power)
-    and is_plausible(contract.power_curve, power)
-    and comparable_speed(contract.rules, reading) is some(speed)
+    and is_within_limits(contract.power_curve, power)
+    and judged_speed(contract.rules, reading) is some(speed)
     and promised_at(contract.power_curve, speed) is not none
 }
 
@@ -77,10 +77,28 @@ pub spec fn is_undisturbed(rules: Rules, sectors: [Sector], reading: Reading) ->
       or (reading.humidity is some(humidity) and humidity < rules.icing_min_humidity))
 }
 
+// It's from -5% to 150% of the curve's highest point, wherever in the curve that is.
+spec fn is_within_limits(curve: Curve, power: Power) -> Bool {
+  any point in curve {
+    point.power.units * -5 <= power.units * 100 <= point.power.units * 150
+  }
+}
+
+// The wind speed, corrected from the reading's own air to the contract's density if it gives one.
+spec fn judged_speed(rules: Rules, reading: Reading) -> Speed? {
+  match (rules.reference_air_density, reading.wind_speed, reading.temperature, reading.pressure) {
+    (none, speed, _, _) => speed
+    (some(reference), some(speed), some(temperature), some(pressure)) => {
+      air.equivalent_speed(speed, air.density(temperature, pressure), reference)
+    }
+    else => none
+  }
+}
+
 // The sample has the reading's own values, and the promise for its wind.
 pub spec fn is_sample_of(contract: Contract, reading: Reading, sample: Sample) -> Bool {
   reading.power == sample.power
-    and comparable_speed(contract.rules, reading) == sample.wind_speed
+    and judged_speed(contract.rules, reading) == sample.wind_speed
     and promised_at(contract.power_curve, sample.wind_speed) == sample.promised
 }
 
@@ -109,7 +127,7 @@ fn screen_one(contract: Contract, sectors: [Sector], reading: Reading) -> Fate {
 
 // The speed to look up in the promised curve. It's none if a value that it takes is missing.
 fn comparable_speed(rules: Rules, reading: Reading) -> Speed? {
-  claim if rules.reference_air_density is none { result == reading.wind_speed }
+  claim result == judged_speed(rules, reading)
 
   reference = rules.reference_air_density else return reading.wind_speed
   density = air.density(try reading.temperature, try reading.pressure)
@@ -125,6 +143,8 @@ fn may_ice(rules: Rules, temperature: Temperature, humidity: Share?) -> Bool {
 // Loggers write codes such as -999 and 9999 for a failed meter, and one would swamp its group's
 // mean. No working turbine draws a twentieth of its rated power, or gives half as much again.
 fn is_plausible(curve: Curve, power: Power) -> Bool {
+  claim result == is_within_limits(curve, power)
+
   rated = curve.map(point => point.power).max() else panic("a curve has points")
   power * 20 >= -rated and power * 2 <= rated * 3
 }

@@ -1,3 +1,4 @@
+import ./curve { Point }
 import ./fixtures { clean_reading, small_contract, small_rules }
 
 const clean = clean_reading(0, 8, 900)
@@ -49,6 +50,14 @@ test "a meter's error code is excluded, but no output at all is used" {
   expect fate_of(clean_reading(0, 8, each(-100, 0, 3000))) is :used(_)
 }
 
+test "a turbine that backs off in storms has the limits of its highest point" {
+  curve = small_contract().power_curve + [Point { wind_speed: 25, power: 400 }]
+  contract = Contract { ..small_contract(), power_curve: curve }
+  expect screen(contract, [], [clean_reading(0, 8, each(-100, 3000))]) is [:used(_)]
+  expect screen(contract, [], [clean_reading(0, 8, each(-100.001, 3000.001))])
+    == [:excluded(:implausible_power)]
+}
+
 test "wind for which nothing was promised is excluded" {
   expect fate_of(clean_reading(0, each(2.99, 15.01), 0)) == :excluded(:beyond_curve)
   expect fate_of(clean_reading(0, each(3, 15), 0)) is :used(_)
@@ -71,4 +80,12 @@ test "with a reference density, the promise is for the corrected speed" {
   expect screen(contract, [], [warm]) == [:used(corrected)]
   expect screen(contract, [], [Reading { ..warm, pressure: none }]) == [:excluded(:missing_value)]
   expect fate_of(warm) == fate_of(clean)
+}
+
+// These were worked out separately, as 8 * (1.1377 / reference)^(1/3).
+test "the correction is to the contract's density, however thin or dense" {
+  (reference, corrected): (F64, Speed) = each((0.5, 10.52), (1.0, 8.35), (1.3, 7.65), (2.0, 6.63))
+  contract = small_contract(Rules { ..small_rules, reference_air_density: reference })
+  warm = Reading { ..clean, temperature: 30, pressure: 990 }
+  expect screen(contract, [], [warm]) is [:used(sample)] and sample.wind_speed == corrected
 }
