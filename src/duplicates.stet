@@ -9,6 +9,9 @@ pub type Standing =
 pub fn standings(readings: [Reading]) -> List<Standing> {
   claim result.size == readings.size
   claim every i in 0..readings.size { (result[i] is :original) == is_original(readings, i) }
+  claim every i in 0..readings.size {
+    (result[i] is :conflicting) == is_contradicted(readings, readings[i])
+  }
 
   firsts = first_positions(readings)
   var disputed = Set<Moment>()
@@ -36,6 +39,10 @@ pub spec fn is_original(readings: [Reading], i: Int) -> Bool {
   0 <= i < readings.size and every j in 0..readings.size {
     if readings[j].start == readings[i].start { j >= i and readings[j] == readings[i] }
   }
+}
+
+pub spec fn is_contradicted(readings: [Reading], reading: Reading) -> Bool {
+  any other in readings { other.start == reading.start and other != reading }
 }
 
 // Maps each period's start to the position of its first reading.

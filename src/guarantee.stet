@@ -5,7 +5,9 @@ import ./duplicates { is_original }
 import ./energy { AnnualEnergy, all_deliver, all_fall_short, annual_energy }
 import ./groups { Group, group_number, group_samples, is_required, numbers_rise, samples_in }
 import ./readings { Reading }
-import ./screening { Fate, is_sample_of, is_undisturbed, is_usable, screen, used_samples }
+import ./screening {
+  Fate, is_reason_for, is_sample_of, is_undisturbed, is_usable, screen, used_samples,
+}
 import ./verdict { Verdict, has_enough_evidence, judge, readings_needed }
 import ./wakes { Sector, disturbed_sector, disturbed_sectors, is_near }
 
@@ -33,6 +35,12 @@ pub fn assess(contract: Contract, readings: [Reading]) -> Assessment {
     if result.fates[i] is :used(sample) {
       is_sample_of(contract, readings[i], sample)
         and is_undisturbed(rules, result.sectors, readings[i])
+    }
+  }
+
+  claim every i in 0..readings.size {
+    if result.fates[i] is :excluded(reason) {
+      is_reason_for(contract, result.sectors, readings, i, reason)
     }
   }
 

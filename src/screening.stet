@@ -2,7 +2,7 @@
 import ./air
 import ./contract { Contract, Rules }
 import ./curve { Curve, PromisedPower, promised_at }
-import ./duplicates { is_original, standings }
+import ./duplicates { is_contradicted, is_original, standings }
 import ./readings { Reading }
 import ./units { Power, Share, Speed, Temperature }
 import ./wakes { Sector }
@@ -36,6 +36,10 @@ pub fn screen(contract: Contract, sectors: [Sector], readings: [Reading]) -> Lis
 
   claim every i in 0..readings.size {
     if result[i] is :used(sample) { is_sample_of(contract, readings[i], sample) }
+  }
+
+  claim every i in 0..readings.size {
+    if result[i] is :excluded(reason) { is_reason_for(contract, sectors, readings, i, reason) }
   }
 
   standing = standings(readings)
@@ -77,6 +81,55 @@ pub spec fn is_undisturbed(rules: Rules, sectors: [Sector], reading: Reading) ->
       or (reading.humidity is some(humidity) and humidity < rules.icing_min_humidity))
 }
 
+// The reason is true of the reading at `i`, and none that comes before it in the table is.
+pub spec fn is_reason_for(
+  contract: Contract,
+  sectors: [Sector],
+  readings: [Reading],
+  i: Int,
+  reason: Reason,
+) -> Bool {
+  reading = readings.get(i) else return false
+  if is_contradicted(readings, reading) { return reason == :conflicting }
+  if not is_original(readings, i) { return reason == :repeat }
+  is_first_fault(contract, sectors, reading, reason)
+}
+
+spec fn is_first_fault(
+  contract: Contract,
+  sectors: [Sector],
+  reading: Reading,
+  reason: Reason,
+) -> Bool {
+  has_fault(contract, sectors, reading, reason) and every other: Reason {
+    if Int(other) < Int(reason) { not has_fault(contract, sectors, reading, other) }
+  }
+}
+
+spec fn has_fault(contract: Contract, sectors: [Sector], reading: Reading, reason: Reason) -> Bool {
+  rules = contract.rules
+  speed = judged_speed(rules, reading)
+  match reason {
+    :conflicting | :repeat => false  // These depend on the other readings.
+    :slowdown => reading.status == :slowdown
+    :stopped => reading.status == :stopped
+    :ice_reported => reading.status == :iced
+    :missing_value => reading.status is none
+      or speed is none
+      or reading.wind_direction is none
+      or reading.power is none
+      or reading.temperature is none
+    :icing_weather => reading.temperature is some(temperature)
+      and temperature <= rules.icing_max_temperature
+      and (reading.humidity else 100) >= rules.icing_min_humidity
+    :wake => reading.wind_direction is some(direction)
+      and any sector in sectors { sector.covers(direction) }
+    :implausible_power =>
+      reading.power is some(power) and not is_within_limits(contract.power_curve, power)
+    :beyond_curve => speed is some(wind) and promised_at(contract.power_curve, wind) is none
+  }
+}
+
 // It's from -5% to 150% of the curve's highest point, wherever in the curve that is.
 spec fn is_within_limits(curve: Curve, power: Power) -> Bool {
   any point in curve {
@@ -105,6 +158,7 @@ pub spec fn is_sample_of(contract: Contract, reading: Reading, sample: Sample) -
 fn screen_one(contract: Contract, sectors: [Sector], reading: Reading) -> Fate {
   claim (result is :used(_)) == is_usable(contract, sectors, reading)
   claim if result is :used(sample) { is_sample_of(contract, reading, sample) }
+  claim if result is :excluded(reason) { is_first_fault(contract, sectors, reading, reason) }
 
   status = reading.status else return :excluded(:missing_value)
   match status {
