@@ -34,7 +34,13 @@ pub fn group_samples(contract: Contract, samples: [Sample]) -> List<Group> {
   claim result.sum(group => group.samples.size) == samples.size
   claim every group in result {
     group.samples == samples_in(rules.group_width, group.number, samples)
+  }
+
+  claim spans_curve(contract, result)
+  claim every group in result {
+    group.center == rules.group_width * group.number
       and group.is_required == is_required(rules, group.number)
+      and group.annual_hours == annual_hours(contract, group.number)
   }
 
   claim every number: Size {
@@ -53,7 +59,9 @@ pub fn group_samples(contract: Contract, samples: [Sample]) -> List<Group> {
     invariant groups.size == last - first + 1
     invariant every k, group in groups {
       group.number == first + k
+        and group.center == width * group.number
         and group.is_required == is_required(rules, group.number)
+        and group.annual_hours == annual_hours(contract, group.number)
         and group.samples == samples_in(width, group.number, samples[..at])
     }
 
@@ -67,30 +75,64 @@ pub fn group_samples(contract: Contract, samples: [Sample]) -> List<Group> {
   groups
 }
 
+// There's one group for each number, from that of the curve's first point to that of its last.
+pub spec fn spans_curve(contract: Contract, groups: [Group]) -> Bool {
+  first = group_number(contract.rules.group_width, lowest_speed(contract.power_curve))
+  last = group_number(contract.rules.group_width, highest_speed(contract.power_curve))
+  groups.size == last - first + 1 and every k, group in groups { group.number == first + k }
+}
+
 pub spec fn samples_in(width: Width, number: Int, samples: [Sample]) -> [Sample] {
   samples.filter(sample => group_number(width, sample.wind_speed) == number)
 }
 
 // A group is required if it holds any of the required wind speeds.
 pub fn is_required(rules: Rules, number: Size) -> Bool {
+  claim result == any speed: Speed {
+    rules.required_from <= speed <= rules.required_to
+      and group_number(rules.group_width, speed) == number
+  }
+
   width = rules.group_width
+  prove every speed: Speed {
+    if rules.required_from <= speed <= rules.required_to {
+      group_number(width, rules.required_from)
+        <= group_number(width, speed)
+        <= group_number(width, rules.required_to)
+    }
+  } by {
+    numbers_rise(width, rules.required_from, speed)
+    numbers_rise(width, speed, rules.required_to)
+  }
+
+  // If the group holds a required speed, it holds the one that's nearest to its center.
+  spec nearest = min(max(width.units * number, rules.required_from.units), rules.required_to.units)
+  prove if group_number(width, rules.required_from)
+      <= number
+      <= group_number(width, rules.required_to) {
+    group_number(width, MetersPerSecond.units(nearest)) == number
+  }
+
   group_number(width, rules.required_from) <= number <= group_number(width, rules.required_to)
 }
 
 fn empty_group(contract: Contract, number: Size) -> Group {
-  width = contract.rules.group_width
-  center = width * number
-
-  // The groups at the two ends stop where the curve does.
-  low = max(F64(center) - F64(width) / 2.0, F64(lowest_speed(contract.power_curve)))
-  high = min(F64(center) + F64(width) / 2.0, F64(highest_speed(contract.power_curve)))
   Group {
     number,
-    center,
+    center: contract.rules.group_width * number,
     is_required: is_required(contract.rules, number),
-    annual_hours: hours_between(contract.annual_wind, low, high),
+    annual_hours: annual_hours(contract, number),
     samples: [],
   }
+}
+
+// The groups at the two ends stop where the curve does.
+pub fn annual_hours(contract: Contract, number: Size) -> AnnualHours {
+  width = contract.rules.group_width
+  center = width * number
+  low = max(F64(center) - F64(width) / 2.0, F64(lowest_speed(contract.power_curve)))
+  high = min(F64(center) + F64(width) / 2.0, F64(highest_speed(contract.power_curve)))
+  hours_between(contract.annual_wind, low, high)
 }
 
 const hours_in_a_year = 8760.0

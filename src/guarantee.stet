@@ -3,7 +3,10 @@
 import ./contract { Contract }
 import ./duplicates { is_original }
 import ./energy { AnnualEnergy, all_deliver, all_fall_short, annual_energy }
-import ./groups { Group, group_number, group_samples, is_required, numbers_rise, samples_in }
+import ./groups {
+  Group, annual_hours, group_number, group_samples, is_required, numbers_rise, samples_in,
+  spans_curve,
+}
 import ./readings { Reading }
 import ./screening {
   Fate, is_reason_for, is_sample_of, is_undisturbed, is_usable, screen, used_samples,
@@ -99,7 +102,14 @@ pub fn assess(contract: Contract, readings: [Reading]) -> Assessment {
 
   // Nor is a verdict held back once the contract's rules are satisfied.
   claim (result.verdict is not :inconclusive) == has_enough_evidence(rules, result.groups)
-  claim every group in result.groups { group.is_required == is_required(rules, group.number) }
+
+  // Each wind speed of the curve has one group, with the weight that the contract gives it.
+  claim spans_curve(contract, result.groups)
+  claim every group in result.groups {
+    group.center == rules.group_width * group.number
+      and group.is_required == is_required(rules, group.number)
+      and group.annual_hours == annual_hours(contract, group.number)
+  }
 
   // A good turbine is never failed, and a bad one is never passed.
   claim if all_deliver(rules.guaranteed_percent, used_samples(result.fates)) {
