@@ -19,6 +19,9 @@ pub data AnnualEnergy {
 pub fn annual_energy(contract: Contract, groups: [Group]) -> AnnualEnergy {
   spec share = contract.rules.guaranteed_percent
 
+  claim is_energy_of(contract, groups, result)
+  claim result.promised >= 0
+
   // Neither weighing nor rounding turns good readings into a bad year, or bad ones into a good
   // year.
   claim if every group in groups { all_deliver(share, group.samples) } {
@@ -36,6 +39,36 @@ pub fn annual_energy(contract: Contract, groups: [Group]) -> AnnualEnergy {
     promised: groups.sum(group => promised_energy(contract.rules, group)),
     assumed: groups.sum(group => assumed_energy(contract, group)),
   }
+}
+
+// Each energy is the sum, over the groups, of a power times the group's hours.
+pub spec fn is_energy_of(contract: Contract, groups: [Group], energy: AnnualEnergy) -> Bool {
+  energy.measured.units == groups.sum(group => exact_measured(contract.rules, group))
+    and energy.promised.units == groups.sum(group => exact_promised(contract.rules, group))
+    and energy.assumed.units == groups.sum(group => exact_assumed(contract, group))
+}
+
+spec fn total_power(samples: [Sample]) -> Int { samples.sum(sample => sample.power.units) }
+spec fn total_promised(samples: [Sample]) -> Int { samples.sum(sample => sample.promised.units) }
+
+// A group's part of each energy is in watts times hundredths of an hour.
+spec fn exact_measured(rules: Rules, group: Group) -> Int {
+  if group.samples.size < rules.min_readings_per_group { return 0 }
+  total_power(group.samples).ceil_div(group.samples.size) * group.annual_hours.units
+}
+
+spec fn exact_promised(rules: Rules, group: Group) -> Int {
+  claim result >= 0
+
+  if group.samples.size < rules.min_readings_per_group { return 0 }
+  total_promised(group.samples).floor_div(group.samples.size) * group.annual_hours.units
+}
+
+spec fn exact_assumed(contract: Contract, group: Group) -> Int {
+  if group.samples.size >= contract.rules.min_readings_per_group { return 0 }
+  curve = contract.power_curve
+  speed = max(lowest_speed(curve), min(group.center, highest_speed(curve)))
+  (promised_at(curve, speed) else 0).units * group.annual_hours.units
 }
 
 pub spec fn all_deliver(share: Share, samples: [Sample]) -> Bool {
@@ -57,6 +90,13 @@ pub fn AnnualEnergy.estimate(self) -> KilowattHours { @measured + @assumed }
 // It's rounded down, so that a miss never shows as the guaranteed figure. It's none if nothing was
 // promised.
 pub fn AnnualEnergy.percent_of_promise(self) -> Percent? {
+  claim if @promised == 0 { result is none }
+  claim if @promised > 0 and result is some(percent) {
+    percent.units * @promised.units
+      <= @measured.units * 10_000
+      < (percent.units + 1) * @promised.units
+  }
+
   Percent.from_ratio(@measured.units * 100, @promised.units, :floor)
 }
 
@@ -92,6 +132,8 @@ fn promised_energy(rules: Rules, group: Group) -> KilowattHours {
 }
 
 fn assumed_energy(contract: Contract, group: Group) -> KilowattHours {
+  claim result.units == exact_assumed(contract, group)
+
   if has_enough_readings(contract.rules, group) { return 0 }
 
   // The center of a group at either end may be just beyond the curve.

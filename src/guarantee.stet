@@ -1,15 +1,19 @@
 // The library's way in. Make a Contract and some Readings, in code or with `Contract.from_json` and
 // `readings.from_csv`, and pass them to `assess`.
-import ./contract { Contract }
+part proofs/guarantee
+
+import ./contract { Contract, Rules }
 import ./duplicates { is_original }
-import ./energy { AnnualEnergy, all_deliver, all_fall_short, annual_energy }
+import ./energy {
+  AnnualEnergy, all_deliver, all_fall_short, annual_energy, is_energy_of, shown_share_agrees,
+}
 import ./groups {
   Group, annual_hours, group_number, group_samples, is_required, numbers_rise, samples_in,
   spans_curve,
 }
 import ./readings { Reading }
 import ./screening {
-  Fate, is_reason_for, is_sample_of, is_undisturbed, is_usable, screen, used_samples,
+  Fate, Sample, is_reason_for, is_sample_of, is_undisturbed, is_usable, screen, used_samples,
 }
 import ./verdict { Verdict, has_enough_evidence, judge, readings_needed }
 import ./wakes { Sector, disturbed_sector, disturbed_sectors, is_near }
@@ -111,6 +115,20 @@ pub fn assess(contract: Contract, readings: [Reading]) -> Assessment {
       and group.annual_hours == annual_hours(contract, group.number)
   }
 
+  // The energy that's reported comes from those groups, and the verdict from that energy.
+  claim is_energy_of(contract, result.groups, result.energy)
+  claim if result.verdict is not :inconclusive {
+    (result.verdict is :met)
+      == (result.energy.measured * 10_000
+        >= result.energy.promised * rules.guaranteed_percent.units)
+  }
+
+  // The share that's shown never contradicts the verdict.
+  claim if result.verdict is not :inconclusive
+      and result.energy.percent_of_promise() is some(share) {
+    (result.verdict is :met) == (share >= rules.guaranteed_percent)
+  }
+
   // A good turbine is never failed, and a bad one is never passed.
   claim if all_deliver(rules.guaranteed_percent, used_samples(result.fates)) {
     result.verdict is not :missed
@@ -128,11 +146,10 @@ pub fn assess(contract: Contract, readings: [Reading]) -> Assessment {
   // Some group is always required, so a verdict never rests on no readings at all.
   proof numbers_rise(rules.group_width, rules.required_from, rules.required_to)
   prove is_required(rules, group_number(rules.group_width, rules.required_from))
-  prove if all_fall_short(rules.guaranteed_percent, used_samples(fates)) {
-    every group in groups { all_fall_short(rules.guaranteed_percent, group.samples) }
-  }
+  proof groups_follow_samples(rules, groups, used_samples(fates))
 
   energy = annual_energy(contract, groups)
+  proof shown_share_agrees(energy, rules.guaranteed_percent)
   Assessment {
     verdict: judge(contract.rules, groups, energy),
     readings_needed: readings_needed(contract.rules, groups),

@@ -2,19 +2,6 @@
 // carried from the samples to their sums, then to a group's energy, and then to the year's.
 part of energy
 
-spec fn total_power(samples: [Sample]) -> Int { samples.sum(sample => sample.power.units) }
-spec fn total_promised(samples: [Sample]) -> Int { samples.sum(sample => sample.promised.units) }
-
-spec fn exact_measured(rules: Rules, group: Group) -> Int {
-  if group.samples.size < rules.min_readings_per_group { return 0 }
-  total_power(group.samples).ceil_div(group.samples.size) * group.annual_hours.units
-}
-
-spec fn exact_promised(rules: Rules, group: Group) -> Int {
-  if group.samples.size < rules.min_readings_per_group { return 0 }
-  total_promised(group.samples).floor_div(group.samples.size) * group.annual_hours.units
-}
-
 proof fn sums_follow_samples(share: Share, samples: [Sample]) {
   claim if all_deliver(share, samples) {
     total_power(samples) * 10_000 >= total_promised(samples) * share.units
@@ -75,5 +62,13 @@ proof fn year_follows_samples(rules: Rules, groups: [Group]) {
   if groups.size > 0 {
     year_follows_samples(rules, groups[..groups.size - 1])
     group_follows_samples(rules, groups[groups.size - 1])
+  }
+}
+
+// Rounding the share down to a guarantee's two places never carries it across one.
+pub proof fn shown_share_agrees(energy: AnnualEnergy, guaranteed: Share) {
+  require energy.promised >= 0
+  claim if energy.percent_of_promise() returns some(shown) {
+    (shown >= guaranteed) == (energy.measured * 10_000 >= energy.promised * guaranteed.units)
   }
 }
