@@ -2,7 +2,7 @@
 // `readings.from_csv`, and pass them to `assess`.
 part proofs/guarantee
 
-import ./contract { Contract, Rules }
+import ./contract { Contract, Rules, Width }
 import ./duplicates { is_original }
 import ./energy {
   AnnualEnergy, all_deliver, all_fall_short, annual_energy, is_energy_of, shown_share_agrees,
@@ -13,9 +13,12 @@ import ./groups {
 }
 import ./readings { Reading }
 import ./screening {
-  Fate, Sample, is_reason_for, is_sample_of, is_undisturbed, is_usable, screen, used_samples,
+  Fate, Sample, is_reason_for, is_sample_of, is_undisturbed, is_usable, judged_speed, screen,
+  used_samples,
 }
-import ./verdict { Verdict, has_enough_evidence, judge, readings_needed }
+import ./verdict {
+  Verdict, fewest_readings, has_enough_evidence, judge, readings_needed, shortfall,
+}
 import ./wakes { Sector, disturbed_sector, disturbed_sectors, is_near }
 
 pub data Assessment {
@@ -76,11 +79,10 @@ pub fn assess(contract: Contract, readings: [Reading]) -> Assessment {
     }
   }
 
-  // Good evidence isn't thrown away.
+  // Good evidence isn't thrown away, and nothing else is used.
   claim every i in 0..readings.size {
-    if is_original(readings, i) and is_usable(contract, result.sectors, readings[i]) {
-      result.fates[i] is :used(_)
-    }
+    (result.fates[i] is :used(_))
+      == (is_original(readings, i) and is_usable(contract, result.sectors, readings[i]))
   }
 
   // A period is used at most once, and never if any row says that it was slowed down.
@@ -107,6 +109,9 @@ pub fn assess(contract: Contract, readings: [Reading]) -> Assessment {
   // Nor is a verdict held back once the contract's rules are satisfied.
   claim (result.verdict is not :inconclusive) == has_enough_evidence(rules, result.groups)
 
+  // What's asked for covers what each group lacks. The lemma below shows that no less would do.
+  claim result.readings_needed == fewest_readings(rules, result.groups)
+
   // Each wind speed of the curve has one group, with the weight that the contract gives it.
   claim spans_curve(contract, result.groups)
   claim every group in result.groups {
@@ -125,7 +130,7 @@ pub fn assess(contract: Contract, readings: [Reading]) -> Assessment {
 
   // The share that's shown never contradicts the verdict.
   claim if result.verdict is not :inconclusive
-      and result.energy.percent_of_promise() is some(share) {
+      and result.energy.percent_of_promise() returns some(share) {
     (result.verdict is :met) == (share >= rules.guaranteed_percent)
   }
 
@@ -158,4 +163,44 @@ pub fn assess(contract: Contract, readings: [Reading]) -> Assessment {
     sectors,
     fates,
   }
+}
+
+// No less data would do. Whatever follows the first `had` readings, it can only give a verdict if
+// it has as many usable readings as were asked for, both in all and in each group.
+pub proof fn no_fewer_would_do(contract: Contract, readings: [Reading], had: Size) {
+  require had <= readings.size
+
+  spec rules = contract.rules
+
+  claim if assess(contract, readings[..had]) returns earlier
+      and assess(contract, readings) returns later
+      and later.verdict is not :inconclusive {
+    supplies_needs(rules, earlier, later.fates[had..])
+  }
+
+  if assess(contract, readings[..had]) returns earlier
+      and assess(contract, readings) returns later
+      and later.verdict is not :inconclusive {
+    prove earlier.sectors == later.sectors
+    prove every i in 0..had {
+      if later.fates[i] is :used(_) { earlier.fates[i] == later.fates[i] }
+    }
+
+    groups_count_fates(rules.group_width, earlier.groups, earlier.fates)
+    groups_count_fates(rules.group_width, later.groups, later.fates)
+    prove are_comparable(rules, earlier, later)
+    only_added_fates_help(rules, earlier, later)
+  }
+}
+
+pub spec fn supplies_needs(rules: Rules, assessment: Assessment, added: [Fate]) -> Bool {
+  added.count(fate => fate is :used(_)) >= assessment.readings_needed
+    and every group in assessment.groups {
+      used_in(rules.group_width, group.number, added) >= shortfall(rules, group)
+    }
+}
+
+// How many of the readings were used in this group.
+pub spec fn used_in(width: Width, number: Int, fates: [Fate]) -> Int {
+  fates.count(fate => fate is :used(sample) and group_number(width, sample.wind_speed) == number)
 }

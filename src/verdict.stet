@@ -35,6 +35,7 @@ fn reaches(energy: AnnualEnergy, share: Share) -> Bool {
 // toward the total hours too.
 pub fn readings_needed(rules: Rules, groups: [Group]) -> Int {
   claim result >= 0
+  claim result == fewest_readings(rules, groups)
   claim (result == 0) == has_enough_evidence(rules, groups)
 
   for_groups = groups.sum(group => shortfall(rules, group))
@@ -42,8 +43,20 @@ pub fn readings_needed(rules: Rules, groups: [Group]) -> Int {
   max(for_groups, rules.min_total_hours * readings_per_hour - used)
 }
 
+pub spec fn fewest_readings(rules: Rules, groups: [Group]) -> Int {
+  max(
+    groups.sum(group => shortfall(rules, group)),
+    rules.min_total_hours * 6 - groups.sum(group => group.samples.size),
+  )
+}
+
 // How many more readings this group has to have.
 pub fn shortfall(rules: Rules, group: Group) -> Size {
+  claim every more: Size {
+    (more >= result)
+      == (not group.is_required or group.samples.size + more >= rules.min_readings_per_group)
+  }
+
   if group.is_required { max(rules.min_readings_per_group - group.samples.size, 0) } else { 0 }
 }
 

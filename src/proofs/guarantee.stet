@@ -17,3 +17,119 @@ proof fn groups_follow_samples(rules: Rules, groups: [Group], samples: [Sample])
     every group in groups { all_fall_short(share, group.samples) }
   }
 }
+
+proof fn groups_count_fates(width: Width, groups: [Group], fates: [Fate]) {
+  require every group in groups {
+    group.samples == samples_in(width, group.number, used_samples(fates))
+  }
+
+  claim every group in groups { group.samples.size == used_in(width, group.number, fates) }
+
+  prove every group in groups { group.samples.size == used_in(width, group.number, fates) } by {
+    samples_count_fates(width, group.number, fates)
+  }
+}
+
+proof fn samples_count_fates(width: Width, number: Int, fates: [Fate]) {
+  claim samples_in(width, number, used_samples(fates)).size == used_in(width, number, fates)
+
+  if fates.size > 0 { samples_count_fates(width, number, fates[..fates.size - 1]) }
+}
+
+// New rows can contradict an earlier reading, but can't make it usable.
+proof fn earlier_fates_can_only_be_lost(width: Width, number: Int, earlier: [Fate], later: [Fate]) {
+  require earlier.size == later.size
+  require every i in 0..later.size {
+    if later[i] is :used(_) { earlier[i] == later[i] }
+  }
+
+  claim used_in(width, number, later) <= used_in(width, number, earlier)
+  claim later.count(fate => fate is :used(_)) <= earlier.count(fate => fate is :used(_))
+
+  last = later.size - 1
+  if last >= 0 {
+    earlier_fates_can_only_be_lost(width, number, earlier[..last], later[..last])
+  }
+}
+
+spec fn used_below(width: Width, number: Int, fates: [Fate]) -> Int {
+  fates.count(fate => fate is :used(sample) and group_number(width, sample.wind_speed) < number)
+}
+
+proof fn one_more_group(width: Width, number: Int, fates: [Fate]) {
+  claim used_below(width, number + 1, fates)
+    == used_below(width, number, fates) + used_in(width, number, fates)
+  claim used_below(width, number, fates) <= fates.count(fate => fate is :used(_))
+
+  if fates.size > 0 { one_more_group(width, number, fates[..fates.size - 1]) }
+}
+
+// A reading can't make up for what two groups lack.
+proof fn shortfalls_add_up(rules: Rules, first: Int, groups: [Group], added: [Fate]) {
+  require every k, group in groups { group.number == first + k }
+  require every group in groups {
+    used_in(rules.group_width, group.number, added) >= shortfall(rules, group)
+  }
+
+  claim groups.sum(group => shortfall(rules, group))
+    <= used_below(rules.group_width, first + groups.size, added)
+
+  last = groups.size - 1
+  if last >= 0 {
+    shortfalls_add_up(rules, first, groups[..last], added)
+    one_more_group(rules.group_width, first + last, added)
+  }
+}
+
+// The groups are the same ones, and each has the readings that the fates put in it.
+spec fn are_comparable(rules: Rules, earlier: Assessment, later: Assessment) -> Bool {
+  is_counted(rules, earlier)
+    and is_counted(rules, later)
+    and earlier.fates.size <= later.fates.size
+    and earlier.groups.size == later.groups.size
+    and every k, group in earlier.groups {
+      group.number == earlier.groups[0].number + k
+        and group.number == later.groups[k].number
+        and group.is_required == later.groups[k].is_required
+    }
+}
+
+spec fn is_counted(rules: Rules, assessment: Assessment) -> Bool {
+  assessment.groups.sum(group => group.samples.size)
+      == assessment.fates.count(fate => fate is :used(_))
+    and every group in assessment.groups {
+      group.samples.size == used_in(rules.group_width, group.number, assessment.fates)
+    }
+}
+
+proof fn only_added_fates_help(rules: Rules, earlier: Assessment, later: Assessment) {
+  require are_comparable(rules, earlier, later), has_enough_evidence(rules, later.groups)
+  require every i in 0..earlier.fates.size {
+    if later.fates[i] is :used(_) { earlier.fates[i] == later.fates[i] }
+  }
+
+  spec width = rules.group_width
+  spec had = earlier.fates.size
+  spec added = later.fates[had..]
+
+  claim every group in earlier.groups {
+    used_in(width, group.number, added) >= shortfall(rules, group)
+  }
+
+  claim added.count(fate => fate is :used(_)) >= fewest_readings(rules, earlier.groups)
+
+  prove every k, group in earlier.groups {
+    used_in(width, group.number, added) >= shortfall(rules, group)
+  } by {
+    earlier_fates_can_only_be_lost(width, group.number, earlier.fates, later.fates[..had])
+    prove later.groups[k].samples.size
+      == used_in(width, group.number, later.fates[..had]) + used_in(width, group.number, added)
+  }
+
+  earlier_fates_can_only_be_lost(width, 0, earlier.fates, later.fates[..had])
+  if earlier.groups.size > 0 {
+    first = earlier.groups[0].number
+    shortfalls_add_up(rules, first, earlier.groups, added)
+    one_more_group(width, first + earlier.groups.size, added)
+  }
+}
