@@ -3,7 +3,7 @@
 part proofs/guarantee
 
 import ./contract { Contract, Rules, Width }
-import ./duplicates { is_original }
+import ./duplicates { is_contradicted, is_original }
 import ./energy {
   AnnualEnergy, all_deliver, all_fall_short, annual_energy, is_energy_of, shown_share_agrees,
 }
@@ -109,7 +109,7 @@ pub fn assess(contract: Contract, readings: [Reading]) -> Assessment {
   // Nor is a verdict held back once the contract's rules are satisfied.
   claim (result.verdict is not :inconclusive) == has_enough_evidence(rules, result.groups)
 
-  // What's asked for covers what each group lacks. The lemma below shows that no less would do.
+  // What's asked for covers what each group lacks. The two lemmas below show that it's exact.
   claim result.readings_needed == fewest_readings(rules, result.groups)
 
   // Each wind speed of the curve has one group, with the weight that the contract gives it.
@@ -190,6 +190,38 @@ pub proof fn no_fewer_would_do(contract: Contract, readings: [Reading], had: Siz
     groups_count_fates(rules.group_width, later.groups, later.fates)
     prove are_comparable(rules, earlier, later)
     only_added_fates_help(rules, earlier, later)
+  }
+}
+
+// The data that's asked for is enough, as long as it contradicts none of the first `had` readings.
+pub proof fn what_is_asked_for_is_enough(contract: Contract, readings: [Reading], had: Size) {
+  require had <= readings.size
+  require every i in 0..had { not is_contradicted(readings[had..], readings[i]) }
+
+  spec rules = contract.rules
+
+  claim if assess(contract, readings[..had]) returns earlier
+      and assess(contract, readings) returns later
+      and supplies_needs(rules, earlier, later.fates[had..]) {
+    later.verdict is not :inconclusive
+  }
+
+  if assess(contract, readings[..had]) returns earlier
+      and assess(contract, readings) returns later
+      and supplies_needs(rules, earlier, later.fates[had..]) {
+    prove earlier.sectors == later.sectors
+    prove every i in 0..had {
+      if is_original(readings[..had], i) { is_original(readings, i) }
+    }
+
+    prove every i in 0..had {
+      if earlier.fates[i] is :used(_) { later.fates[i] == earlier.fates[i] }
+    }
+
+    groups_count_fates(rules.group_width, earlier.groups, earlier.fates)
+    groups_count_fates(rules.group_width, later.groups, later.fates)
+    prove are_comparable(rules, earlier, later)
+    added_fates_fill_groups(rules, earlier, later)
   }
 }
 

@@ -36,19 +36,19 @@ proof fn samples_count_fates(width: Width, number: Int, fates: [Fate]) {
   if fates.size > 0 { samples_count_fates(width, number, fates[..fates.size - 1]) }
 }
 
-// New rows can contradict an earlier reading, but can't make it usable.
-proof fn earlier_fates_can_only_be_lost(width: Width, number: Int, earlier: [Fate], later: [Fate]) {
-  require earlier.size == later.size
-  require every i in 0..later.size {
-    if later[i] is :used(_) { earlier[i] == later[i] }
+// Every reading that's used in `fewer` is used in `more` too, with the same values.
+proof fn counts_follow_fates(width: Width, number: Int, more: [Fate], fewer: [Fate]) {
+  require more.size == fewer.size
+  require every i in 0..fewer.size {
+    if fewer[i] is :used(_) { more[i] == fewer[i] }
   }
 
-  claim used_in(width, number, later) <= used_in(width, number, earlier)
-  claim later.count(fate => fate is :used(_)) <= earlier.count(fate => fate is :used(_))
+  claim used_in(width, number, fewer) <= used_in(width, number, more)
+  claim fewer.count(fate => fate is :used(_)) <= more.count(fate => fate is :used(_))
 
-  last = later.size - 1
+  last = fewer.size - 1
   if last >= 0 {
-    earlier_fates_can_only_be_lost(width, number, earlier[..last], later[..last])
+    counts_follow_fates(width, number, more[..last], fewer[..last])
   }
 }
 
@@ -102,6 +102,7 @@ spec fn is_counted(rules: Rules, assessment: Assessment) -> Bool {
     }
 }
 
+// New rows can contradict an earlier reading, but can't make it usable.
 proof fn only_added_fates_help(rules: Rules, earlier: Assessment, later: Assessment) {
   require are_comparable(rules, earlier, later), has_enough_evidence(rules, later.groups)
   require every i in 0..earlier.fates.size {
@@ -121,15 +122,40 @@ proof fn only_added_fates_help(rules: Rules, earlier: Assessment, later: Assessm
   prove every k, group in earlier.groups {
     used_in(width, group.number, added) >= shortfall(rules, group)
   } by {
-    earlier_fates_can_only_be_lost(width, group.number, earlier.fates, later.fates[..had])
+    counts_follow_fates(width, group.number, earlier.fates, later.fates[..had])
     prove later.groups[k].samples.size
       == used_in(width, group.number, later.fates[..had]) + used_in(width, group.number, added)
   }
 
-  earlier_fates_can_only_be_lost(width, 0, earlier.fates, later.fates[..had])
+  counts_follow_fates(width, 0, earlier.fates, later.fates[..had])
   if earlier.groups.size > 0 {
     first = earlier.groups[0].number
     shortfalls_add_up(rules, first, earlier.groups, added)
     one_more_group(width, first + earlier.groups.size, added)
   }
+}
+
+proof fn added_fates_fill_groups(rules: Rules, earlier: Assessment, later: Assessment) {
+  require are_comparable(rules, earlier, later)
+  require earlier.readings_needed == fewest_readings(rules, earlier.groups)
+  require supplies_needs(rules, earlier, later.fates[earlier.fates.size..])
+  require every i in 0..earlier.fates.size {
+    if earlier.fates[i] is :used(_) { later.fates[i] == earlier.fates[i] }
+  }
+
+  spec width = rules.group_width
+  spec had = earlier.fates.size
+
+  claim has_enough_evidence(rules, later.groups)
+
+  prove every k, group in later.groups {
+    group.samples.size >= earlier.groups[k].samples.size + shortfall(rules, earlier.groups[k])
+  } by {
+    counts_follow_fates(width, group.number, later.fates[..had], earlier.fates)
+    prove group.samples.size
+      == used_in(width, group.number, later.fates[..had])
+        + used_in(width, group.number, later.fates[had..])
+  }
+
+  counts_follow_fates(width, 0, later.fates[..had], earlier.fates)
 }
