@@ -1,0 +1,150 @@
+// Makes up a whole case from a seed. Every term of the contract varies, and the readings cluster
+// around that contract's limits, which values that are generated one at a time would seldom do.
+import random { Rng }
+import ./contract { AnnualWind, Contract, Rules }
+import ./curve { Curve, Point, highest_speed, lowest_speed, promised_at }
+import ./readings { Reading, Status, period }
+import ./units {
+  Celsius, Degrees, Hectopascals, Kilowatts, Meters, MetersPerSecond, Percent, Power, Share, Speed,
+  Temperature,
+}
+import ./wakes { Turbine }
+
+pub data Farm { contract: Contract, readings: List<Reading> }
+
+pub fn farm(seed: u64) -> Farm {
+  var rng = random.new(seed)
+  contract = draw_contract(edit rng)
+  Farm { contract, readings: draw_readings(edit rng, contract) }
+}
+
+pub fn draw_readings(edit rng: Rng, contract: Contract) -> List<Reading> {
+  var readings = List<Reading>()
+  for number in 0..rng.between(0, 400) {
+    var reading = draw_reading(edit rng, contract, number - 100)
+    if rng.chance(0.05) and rng.choice(readings) is some(earlier) {
+      reading = if rng.chance(0.5) { earlier } else { Reading { ..reading, start: earlier.start } }
+    }
+
+    readings.push(reading)
+  }
+
+  rng.shuffle(edit readings)
+  readings
+}
+
+fn draw_contract(edit rng: Rng) -> Contract {
+  turbine = Turbine {
+    name: "T0",
+    east: Meters(rng.between(-900_000, 900_000)),
+    north: Meters(rng.between(-9_000_000, 9_000_000)),
+    rotor_diameter: Meters.units(rng.between(20_00, 250_00)),
+  }
+
+  neighbors = List.filled_by(rng.between(0, 30), i => Turbine {
+    name: "T{i + 1}",
+    east: turbine.east + Meters.units(rng.between(-8000_00, 8000_00)),
+    north: turbine.north + Meters.units(rng.between(-8000_00, 8000_00)),
+    rotor_diameter: Meters.units(rng.between(20_00, 250_00)),
+  })
+
+  power_curve = draw_curve(edit rng)
+  annual_wind = AnnualWind {
+    weibull_scale: 3.0 + 12.0 * rng.float(),
+    weibull_shape: 0.5 + 4.0 * rng.float(),
+  }
+
+  Contract {
+    turbine,
+    neighbors,
+    power_curve,
+    annual_wind,
+    rules: draw_rules(edit rng, power_curve),
+  }
+}
+
+// The powers are in no order, so the highest may be anywhere.
+fn draw_curve(edit rng: Rng) -> Curve {
+  var points = List<Point>(), speed = rng.between(0, 5_00)
+  rated = rng.between(1, 20_000_000)
+  for _ in 0..rng.between(2, 12) {
+    points.push(Point {
+      wind_speed: MetersPerSecond.units(speed),
+      power: Kilowatts.units(rng.between(0, rated)),
+    })
+
+    speed += rng.between(1, 5_00)
+  }
+
+  points
+}
+
+fn draw_rules(edit rng: Rng, curve: Curve) -> Rules {
+  highest = highest_speed(curve).units
+  from = rng.between(lowest_speed(curve).units, highest)
+  Rules {
+    guaranteed_percent: Percent.units(rng.between(if rng.chance(0.8) { 90_00 } else { 0 }, 100_00)),
+    required_from: MetersPerSecond.units(from),
+    required_to: MetersPerSecond.units(rng.between(from, highest)),
+    group_width: MetersPerSecond.units(rng.between(1, 3_00)),
+    min_readings_per_group: rng.between(1, 8),
+    min_total_hours: rng.between(0, if rng.chance(0.8) { 10 } else { 500 }),
+    wake_reach_diameters: rng.between(1, if rng.chance(0.9) { 50 } else { 1000 }),
+    icing_max_temperature: Celsius.units(rng.between(-10_0, 10_0)),
+    icing_min_humidity: Percent.units(rng.between(0, 100_00)),
+    reference_air_density: if rng.chance(0.5) { 0.5 + 1.5 * rng.float() } else { none },
+  }
+}
+
+fn draw_reading(edit rng: Rng, contract: Contract, number: Int) -> Reading {
+  rules = contract.rules
+  curve = contract.power_curve
+  lowest = max(lowest_speed(curve).units - 50, 0)
+  highest = min(highest_speed(curve).units + 50, 100_00)
+  speed = MetersPerSecond.units(rng.between(lowest, highest))
+  var reading = Reading {
+    start: Moment.epoch() + period * number,
+    status: if rng.chance(0.9) { :running } else { rng.choice(Status.all) },
+    wind_speed: speed,
+    wind_direction: Degrees.units(rng.below(3600)),
+    power: draw_power(edit rng, contract, speed),
+    temperature: Temperature.of(
+      Celsius.units(near(edit rng, rules.icing_max_temperature.units + 1, -15_0, 45_0))
+    ),
+    humidity: Share.of(Percent.units(near(edit rng, rules.icing_min_humidity.units, 0, 100_00))),
+    pressure: Hectopascals.units(rng.between(700_0, 1100_0)),
+  }
+
+  match rng.below(60) {
+    0 => reading.status = none
+    1 => reading.wind_speed = none
+    2 => reading.wind_direction = none
+    3 => reading.power = none
+    4 => reading.temperature = none
+    5 | 6 => reading.humidity = none
+    7 => reading.pressure = none
+    else => {}
+  }
+
+  reading
+}
+
+// Most are on one side or the other of the guarantee, and a few at the limits of what's plausible.
+fn draw_power(edit rng: Rng, contract: Contract, speed: Speed) -> Power? {
+  curve = contract.power_curve
+  if rng.chance(0.04) {
+    point = (if rng.chance(0.5) { curve.max_by(each => each.power) } else { rng.choice(curve) })
+      else panic("a curve has points")
+    limit = point.power.units * (if rng.chance(0.5) { -5 } else { 150 }) / 100
+    return Power.of(Kilowatts.units(limit + rng.between(-1, 1)))
+  }
+
+  promised = promised_at(curve, speed) else 0
+  share = contract.rules.guaranteed_percent.units + rng.between(-10_00, 10_00)
+  Power.of(Kilowatts.units(promised.units * share / 100_00))
+}
+
+// Now and then it's within one step of the limit.
+fn near(edit rng: Rng, limit: Int, low: Int, high: Int) -> Int {
+  if rng.chance(0.15) { limit + rng.between(-1, 1) } else { rng.between(low, high) }
+}

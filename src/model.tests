@@ -1,0 +1,197 @@
+// The rules in NOTES.md, worked out slowly for any contract. The model uses the library's types but
+// calls none of its functions, so keep it apart from them however alike they look.
+import random
+import ./contract { Contract }
+import ./curve { Point }
+import ./energy { AnnualEnergy }
+import ./farms { draw_readings, farm }
+import ./groups { Group }
+import ./guarantee { assess }
+import ./readings { Reading }
+import ./screening { Fate, Reason, Sample }
+import ./units { Direction, Hours, KilowattHours, Kilowatts, MetersPerSecond, Speed }
+import ./verdict { Verdict }
+import ./wakes { Turbine }
+
+data Model {
+  fates: List<Fate>,
+  groups: List<Group>,
+  energy: AnnualEnergy,
+  readings_needed: Int,
+  verdict: Verdict,
+}
+
+fn model(contract: Contract, readings: [Reading]) -> Model {
+  rules = contract.rules
+  fates = List.filled_by(readings.size, i => fate(contract, readings, i))
+  samples = fates.filter_map(each => if each is :used(sample) { sample } else { none })
+  groups = groups_of(contract, samples)
+
+  var measured = 0, promised = 0, assumed = 0, lacking = 0
+  for group in groups {
+    count = group.samples.size
+    hours = group.annual_hours.units
+    if count >= rules.min_readings_per_group {
+      measured += hours * group.samples.sum(sample => sample.power.units).ceil_div(count)
+      promised += hours * group.samples.sum(sample => sample.promised.units).floor_div(count)
+    } else {
+      (first, last) = ends(contract.power_curve)
+      assumed += hours * promise(contract.power_curve, group.center.units.clamp(first, last))
+      if group.is_required { lacking += rules.min_readings_per_group - count }
+    }
+  }
+
+  needed = max(lacking, rules.min_total_hours * 6 - samples.size)
+  is_met = measured * 100_00 >= promised * rules.guaranteed_percent.units
+  Model {
+    fates,
+    groups,
+    energy: AnnualEnergy {
+      measured: KilowattHours.units(measured),
+      promised: KilowattHours.units(promised),
+      assumed: KilowattHours.units(assumed),
+    },
+    readings_needed: needed,
+    verdict: if needed > 0 { :inconclusive } else if is_met { :met } else { :missed },
+  }
+}
+
+fn fate(contract: Contract, readings: [Reading], i: Int) -> Fate {
+  rules = contract.rules
+  reading = readings[i]
+  if readings.any(other => other.start == reading.start and other != reading) {
+    return :excluded(:conflicting)
+  }
+
+  if readings[..i].has(reading) { return :excluded(:repeat) }
+  if reading.status == :slowdown { return :excluded(:slowdown) }
+  if reading.status == :stopped { return :excluded(:stopped) }
+  if reading.status == :iced { return :excluded(:ice_reported) }
+
+  values = (
+    reading.status,
+    corrected_speed(contract, reading),
+    reading.wind_direction,
+    reading.power,
+    reading.temperature,
+  )
+  (some(_), some(speed), some(direction), some(power), some(temperature)) =
+    values else return :excluded(:missing_value)
+  is_humid = (reading.humidity else 100) >= rules.icing_min_humidity
+  if temperature <= rules.icing_max_temperature and is_humid { return :excluded(:icing_weather) }
+  if contract.neighbors.any(neighbor => is_upwind(contract, neighbor, direction)) {
+    return :excluded(:wake)
+  }
+
+  var peak = 0
+  for point in contract.power_curve { peak = max(peak, point.power.units) }
+  if not (-5 * peak <= 100 * power.units <= 150 * peak) { return :excluded(:implausible_power) }
+  (first, last) = ends(contract.power_curve)
+  if not (first <= speed.units <= last) { return :excluded(:beyond_curve) }
+  promised = Kilowatts.units(promise(contract.power_curve, speed.units))
+  :used(Sample { wind_speed: speed, power, promised })
+}
+
+fn corrected_speed(contract: Contract, reading: Reading) -> Speed? {
+  speed = try reading.wind_speed
+  reference = contract.rules.reference_air_density else return speed
+  density = F64(try reading.pressure) / 2.8705 / (F64(try reading.temperature) + 273.15)
+  hundredths = F64(speed.units) * (density / reference).pow(1.0 / 3.0)
+  Speed.of(MetersPerSecond.units(rounded(hundredths)))
+}
+
+fn is_upwind(contract: Contract, neighbor: Turbine, direction: Direction) -> Bool {
+  east = F64((neighbor.east - contract.turbine.east).units)
+  north = F64((neighbor.north - contract.turbine.north).units)
+  diameter = F64(neighbor.rotor_diameter.units)
+  limit = diameter * F64(contract.rules.wake_reach_diameters)
+  if east * east + north * north > limit * limit { return false }
+
+  // Rounding the edges outward takes in each direction that's less than 0.1 degree beyond them.
+  distance = east.hypot(north)
+  width = 1.3 * (2.5 * diameter / distance + 0.15).atan().to_degrees() + 10.0
+  wind = F64(direction).to_radians()
+  (wind.sin() * east + wind.cos() * north) / distance > (width / 2.0 + 0.1).to_radians().cos()
+}
+
+// Speeds are in hundredths of a m/s from here on, and powers in watts.
+fn ends(curve: [Point]) -> (Int, Int) {
+  (curve[0].wind_speed.units, curve[curve.size - 1].wind_speed.units)
+}
+
+fn promise(curve: [Point], speed: Int) -> Int {
+  low = curve.last_where(point => point.wind_speed.units <= speed) else panic("it's in the curve")
+  high = curve.first_where(point => point.wind_speed.units > speed) else return low.power.units
+  (from, to) = (low.wind_speed.units, high.wind_speed.units)
+  (low.power.units * (to - speed) + high.power.units * (speed - from)) / (to - from)
+}
+
+fn groups_of(contract: Contract, samples: [Sample]) -> List<Group> {
+  rules = contract.rules
+  width = rules.group_width.units
+  (first, last) = ends(contract.power_curve)
+  var groups = List<Group>()
+  for number in 0..=last / width + 1 {
+    // These are the lowest and highest speeds that the group holds.
+    low = number * width - width / 2
+    high = low + width - 1
+    if high < first or low > last { continue }
+
+    from = max((F64(number) - 0.5) * F64(width), F64(first))
+    to = min((F64(number) + 0.5) * F64(width), F64(last))
+    share = share_below(contract, to) - share_below(contract, from)
+    groups.push(Group {
+      number,
+      center: MetersPerSecond.units(number * width),
+      is_required: high >= rules.required_from.units and low <= rules.required_to.units,
+      annual_hours: Hours.units(max(rounded(share * 8760_00.0), 1)),
+      samples: samples.filter(sample => low <= sample.wind_speed.units <= high),
+    })
+  }
+
+  groups
+}
+
+fn share_below(contract: Contract, speed: F64) -> F64 {
+  wind = contract.annual_wind
+  1.0 - (-(speed / 100.0 / wind.weibull_scale).pow(wind.weibull_shape)).exp()
+}
+
+fn rounded(number: F64) -> Int { number.round().to_int() else panic("it's finite") }
+
+fn expect_agreement(contract: Contract, readings: [Reading]) {
+  assessment = assess(contract, readings)
+  expected = model(contract, readings)
+  expect assessment.fates == expected.fates
+  expect assessment.groups == expected.groups
+  expect assessment.energy == expected.energy
+  expect assessment.readings_needed == expected.readings_needed
+  expect assessment.verdict == expected.verdict
+}
+
+test "it agrees with the model on made-up farms" (seed: u64) {
+  case = farm(seed)
+  expect_agreement(case.contract, case.readings)
+}
+
+// These contracts lean toward the ends of each range.
+test "it agrees with the model on any contract" (contract: Contract, seed: u64) {
+  var rng = random.new(seed)
+  expect_agreement(contract, draw_readings(edit rng, contract))
+}
+
+test "the made-up farms reach every verdict and every reason" {
+  var verdicts = List<Verdict>(), fates = List<Fate>()
+  for seed in 0..60 {
+    case = farm(u64(seed))
+    expect_agreement(case.contract, case.readings)
+    assessment = assess(case.contract, case.readings)
+    verdicts.push(assessment.verdict)
+    fates.append(assessment.fates)
+  }
+
+  for verdict in Verdict.all { expect verdicts.count(other => other == verdict) >= 5 }
+  for reason in Reason.all {
+    expect fates.count(other => other == :excluded(reason)) >= 20
+  }
+}
