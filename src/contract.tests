@@ -31,6 +31,30 @@ test "a contract is read, with defaults for the rules that it leaves out" {
   }
 }
 
+test "each rule that's given replaces its default" {
+  given = """
+    12, "group_width": 0.25, "min_readings_per_group": 7, "min_total_hours": 500,
+    "wake_reach_diameters": 45, "icing_max_temperature": -1.5, "icing_min_humidity": 92.25,
+    "reference_air_density": 1.1}
+    """
+  expect Contract.from_json(source.replace("12}", given)).rules == Rules {
+    guaranteed_percent: 97.5,
+    required_from: 4,
+    required_to: 12,
+    group_width: 0.25,
+    min_readings_per_group: 7,
+    min_total_hours: 500,
+    wake_reach_diameters: 45,
+    icing_max_temperature: -1.5,
+    icing_min_humidity: 92.25,
+    reference_air_density: 1.1,
+  }
+}
+
+test "any contract reads back as it was written" (contract: Contract) {
+  expect Contract.from_json(json.encode(contract)) == contract
+}
+
 test "a contract that can't be tested is refused" {
   expect refusal(`"east": 500`, `"east": 0`).contains("the same position")
   expect refusal(`"required_from": 4`, `"required_from": 2.99`).contains("within the power curve")
@@ -45,4 +69,15 @@ test "a contract that can't be tested is refused" {
 
 test "a misspelled rule is refused" {
   expect refusal("12}", `12, "min_total_hour": 500}`).contains("min_total_hour")
+}
+
+test "a number that's too fine is refused, and isn't rounded" {
+  expect refusal("97.5", "97.499").contains("rules.guaranteed_percent")
+  expect refusal("2000.5", "2000.0005").contains("power_curve[1].power")
+}
+
+test "neighbors can't be lost by leaving out their list, or by giving two" {
+  list = source.lines()[2]
+  expect refusal(list, "") == `"neighbors": is needed`
+  expect refusal(list, list + `"neighbors": [],`) == `"neighbors": appears twice`
 }

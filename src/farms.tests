@@ -1,6 +1,7 @@
 // Makes up a whole case from a seed. Every term of the contract varies, and the readings cluster
 // around that contract's limits, which values that are generated one at a time would seldom do.
 import random { Rng }
+import time
 import ./contract { AnnualWind, Contract, Rules }
 import ./curve { Curve, Point, highest_speed, lowest_speed, promised_at }
 import ./readings { Reading, Status, period }
@@ -147,4 +148,30 @@ fn draw_power(edit rng: Rng, contract: Contract, speed: Speed) -> Power? {
 // Now and then it's within one step of the limit.
 fn near(edit rng: Rng, limit: Int, low: Int, high: Int) -> Int {
   if rng.chance(0.15) { limit + rng.between(-1, 1) } else { rng.between(low, high) }
+}
+
+// Writes the readings as a Danish spreadsheet would, in local time, or else in English form and
+// UTC.
+pub fn to_csv(readings: [Reading], is_danish: Bool) -> Text {
+  var text = "time,status,wind_speed,wind_direction,power,temperature,humidity,pressure\n"
+  for reading in readings {
+    (offset, zone): (Duration, Str) = if is_danish { (2h, "+02:00") } else { (0s, "Z") }
+    cells: List<Text> = [
+      time.Timestamp.of(reading.start + offset).format_fixed(0).replace("Z", zone),
+      reading.status?.name else "",
+      cell(reading.wind_speed),
+      cell(reading.wind_direction),
+      cell(reading.power),
+      cell(reading.temperature),
+      cell(reading.humidity),
+      cell(reading.pressure),
+    ]
+    text.add("{cells.join(",")}\n")
+  }
+
+  if is_danish { text.replace(",", ";").replace(".", ",") } else { text }
+}
+
+fn cell<T: Shown>(value: T?) -> Text {
+  if value is some(number) { "{number}" } else { "" }
 }

@@ -1,3 +1,5 @@
+import ./farms { farm, to_csv }
+
 const header = "time,status,wind_speed,wind_direction,power,temperature,humidity\n"
 
 fn read_row(row: Str) -> Reading { from_csv(header + row)[0] }
@@ -77,6 +79,30 @@ test "a row whose time or status is unclear fails the file" {
     problem: :bad_status,
     ..,
   }
+}
+
+fn refusal(text: Str) -> Text {
+  _ = from_csv(text) catch e { return "{e}" }
+  "accepted"
+}
+
+test "a row that can't be split into the header's columns fails the file" {
+  row = "2026-01-31T22:50:00Z,running,8,270,1,5,75"
+  expect refusal(header + each(row.trim_suffix(",75"), row + ",1"))
+    == "a row has a different number of cells than the header, on line 2"
+  expect refusal(header.replace("power", "kw") + row) == "there's no column called power"
+
+  // Either of these could hide a slowdown.
+  slowed = row.replace("running", "slowdown")
+  expect refusal(header + row.replace("75", `"75`) + "\n" + slowed)
+    == "a quote isn't closed, on line 2"
+  expect refusal(header.replace("humidity", "status") + row.replace("75", "slowdown"))
+    == "two columns have the same name, on line 1"
+}
+
+test "a farm's readings are all read back, in either form" (seed: u64, is_danish: Bool) {
+  readings = farm(seed).readings
+  expect from_csv(to_csv(readings, is_danish)) == readings
 }
 
 test "an empty file is refused, but a header alone isn't" {
