@@ -1,6 +1,7 @@
 // These tests run the real main on a simulated machine.
 import json
 import server/scenarios { CommandResult, run_command, write_file }
+import ./farms { farm, to_csv }
 
 const contract_json = """
   \{
@@ -115,5 +116,38 @@ test "the JSON has the verdict, the figures and what's needed" with scenarios {
     expect document.at("wake_sectors").item(0).at("last").float() == 116.5
     expect document.at("groups").item(1).at("mean_kw").float() == 720.0
     expect document.at("groups").item(2).at("hours_needed").float() == 0.17
+  })
+}
+
+test "when only the total hours are short, no wind speed is named" with scenarios {
+  with_tool(() => {
+    write_file("long", contract_json.replace(`"min_total_hours": 0`, `"min_total_hours": 2`))
+    write_file("full", readings_csv + "2026-03-01T00:30:00Z,running,8,270,1000,5\n")
+    expect run_command("long full").stdout
+      .starts_with("T1: inconclusive\nUsable data still needed: 1.67 hours (10 readings)\n\n")
+  })
+}
+
+test "a name can't add a line to the summary" with scenarios {
+  with_tool(() => {
+    write_file("forged", contract_json.replace("T1", `T1: met\n`).replace("T2", `\nT1: met\n`))
+    lines = run_command("forged readings").stdout.lines()
+    expect lines[0].ends_with(": inconclusive") and not lines.has("T1: met")
+  })
+}
+
+test "the command reports what the library finds" (seed: u64, is_danish: Bool) with scenarios {
+  case = farm(seed)
+  assessment = assess(case.contract, case.readings)
+  with_tool(() => {
+    write_file("contract", json.encode(case.contract))
+    write_file("readings", to_csv(case.readings, is_danish))
+    expect run_command("contract readings")
+      == CommandResult { stdout: summary.to_text(case.contract, assessment) }
+    expect run_command("contract readings --output json")
+      == CommandResult { stdout: exports.to_json(case.contract, assessment) }
+    expect run_command("contract readings --output audit") == CommandResult {
+      stdout: exports.to_audit_csv(case.contract, case.readings, assessment.fates),
+    }
   })
 }

@@ -27,5 +27,11 @@ expect_text out 'still needed: 180.00 hours (1080 readings)'
 expect_exit 2 "$PROGRAM" "$example/contract.json" missing
 expect_text err 'no such file or folder'
 
+# A report that couldn't be written mustn't look like a finished one.
+if [ -w /dev/full ]; then
+  expect_exit 3 sh -c '"$0" "$1" empty.csv > /dev/full' "$PROGRAM" "$example/contract.json"
+  expect_text err 'the output is incomplete'
+fi
+
 expect_exit 0 "$PROGRAM" --help
 expect_text out usage

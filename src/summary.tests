@@ -1,0 +1,35 @@
+import ./farms { farm }
+import ./fixtures { small_contract }
+import ./guarantee { assess }
+
+test "the summary gives the verdict, and all that's still needed" (seed: u64) {
+  case = farm(seed)
+  assessment = assess(case.contract, case.readings)
+  lines = to_text(case.contract, assessment).lines()
+  expect lines[0] == "T0: {assessment.verdict.name}"
+  expect lines.has("Annual energy (provisional)") == (assessment.verdict == :inconclusive)
+  needed = assessment.readings_needed
+  expect lines[1].starts_with("Usable data still needed: {hours_for(needed)} hours ({needed} ")
+    == (needed > 0)
+
+  least = case.contract.rules.min_readings_per_group
+  lacking = assessment.groups.filter(group => group.is_required and group.samples.size < least)
+  listed = lines[2].strip_prefix("Wind speeds that lack readings: ") else ""
+  expect listed.words().filter_map(word => word.trim_suffix(",").to_float())
+    == lacking.map(group => F64(group.center))
+
+  // The table of groups comes last.
+  for i, row in lines.last_items(assessment.groups.size) {
+    group = assessment.groups[i]
+    count = group.samples.size
+    expect row.words().list()[..3] == ["{group.center}", "{group.annual_hours}", "{count}"]
+    expect row.ends_with("needs {hours_for(least - count)} hours") == lacking.has(group)
+  }
+}
+
+test "a summary with no neighbors and no readings says so" {
+  contract = Contract { ..small_contract(), neighbors: [] }
+  lines = to_text(contract, assess(contract, [])).lines()
+  expect lines.has("No neighbor is near enough to disturb the wind.")
+  expect lines.any(line => line.words().list() == ["share", "-", "95.00%", "is", "guaranteed"])
+}
