@@ -3,6 +3,10 @@
 ## Open questions
 SPEC.md is a brief, so these were decided here. The owner should check them against the contract.
 
+- **Which wins, rule 6 or the rounding in the maker's favor?** They disagree for a turbine that's short
+  in every usable period, but in some by less than two watts. Today the rounding wins, so such a
+  turbine can pass: 600.099 and 600.100 kW meet a 100% guarantee of 600.100 and 600.101. That keeps
+  the verdict in line with the energy that's printed, and rounding from ever causing a miss.
 - **Does measurement uncertainty count in the maker's favor?** No allowance is made for it. If the
   contract grants one, take it off `guaranteed_percent`. "Inconclusive" only means too little data.
 - **Does a breakdown count as poor performance?** No: a period marked `stopped` is excluded, as a
@@ -18,7 +22,8 @@ SPEC.md is a brief, so these were decided here. The owner should check them agai
 4. No pass or failure is issued while a required wind speed group has too few readings.
 5. I'm told exactly how much data is still needed, and at which wind speeds.
 6. A turbine that delivers the guaranteed share in every usable period is never failed, and one that
-   falls short of it in every usable period is never passed.
+   falls short of it in every usable period is never passed. See the first open question.
+7. A pass or a failure follows from the energy that's reported, and that energy from the groups.
 
 ## Other rules
 - Identical rows for one period are used once. If a period's rows differ, all of them are excluded.
@@ -32,8 +37,9 @@ SPEC.md is a brief, so these were decided here. The owner should check them agai
 - Readings are rounded to 0.01 m/s, a watt, 0.1 degree, 0.1 °C, 0.01% humidity and 0.1 hPa. A contract
   with finer numbers than these, or with an unknown field, is refused.
 - A neighbor disturbs a sector 1.3 × atan(2.5 D / L + 0.15) + 10 degrees wide, where D is its rotor's
-  diameter and L its distance. The edges are included. Every neighbor is taken to be running, and the
-  wind to be measured at the tested turbine, so a separate mast's own wakes aren't considered.
+  diameter and L its distance. The edges are rounded outward to 0.1 degree and included, as is a
+  neighbor that's exactly at the reach. Every neighbor is taken to be running, and the wind to be
+  measured at the tested turbine, so a separate mast's own wakes aren't considered.
 - Groups are centered on multiples of the width, and a speed halfway between two goes in the higher.
   A group is required if it holds any required speed.
 - Annual energy is each group's mean power times its hours in a year of 8,760, and at least 0.01 hours.

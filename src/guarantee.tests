@@ -1,4 +1,5 @@
 import ./contract { Rules }
+import ./curve { Point }
 import ./fixtures { clean_reading, small_contract, small_rules }
 import ./readings { Status }
 import ./units { Degrees, Kilowatts, Meters, MetersPerSecond, Power, Speed }
@@ -20,6 +21,19 @@ test "a turbine scores the share of its promise that it gives" {
   assessment = assess(small_contract(), campaign(percent))
   expect assessment.energy.percent_of_promise()?.units == percent * 100
   expect assessment.verdict == if percent >= 95 { :met } else { :missed }
+}
+
+// Rule 6 in NOTES.md and the rounding in the maker's favor disagree here. It's an open question.
+test "the rounding of the means can pass a turbine that's one watt short, but not two" {
+  power_curve = [Point { wind_speed: 6, power: 600 }, Point { wind_speed: 8, power: 600.2 }]
+  rules = Rules { ..small_rules, guaranteed_percent: 100, required_from: 7 }
+  contract = Contract { ..small_contract(), power_curve, rules }
+
+  // The promises are 600.100 and 600.101 kW.
+  one_short = [clean_reading(0, 7, 600.099), clean_reading(1, 7.01, 600.1)]
+  two_short = [clean_reading(0, 7, 600.098), clean_reading(1, 7.01, 600.099)]
+  expect assess(contract, one_short).verdict == :met
+  expect assess(contract, two_short).verdict == :missed
 }
 
 test "with no readings, every required group is needed" {
