@@ -15,7 +15,6 @@ pub fn lowest_speed(curve: Curve) -> Speed {
   claim any point in curve { point.wind_speed == result }
   claim every point in curve { point.wind_speed >= result }
 
-  proof all_rise(curve)
   curve[0].wind_speed
 }
 
@@ -23,7 +22,6 @@ pub fn highest_speed(curve: Curve) -> Speed {
   claim any point in curve { point.wind_speed == result }
   claim every point in curve { point.wind_speed <= result }
 
-  proof all_rise(curve)
   curve[curve.size - 1].wind_speed
 }
 

@@ -94,16 +94,6 @@ pub fn is_required(rules: Rules, number: Size) -> Bool {
   }
 
   width = rules.group_width
-  prove every speed: Speed {
-    if rules.required_from <= speed <= rules.required_to {
-      group_number(width, rules.required_from)
-        <= group_number(width, speed)
-        <= group_number(width, rules.required_to)
-    }
-  } by {
-    numbers_rise(width, rules.required_from, speed)
-    numbers_rise(width, speed, rules.required_to)
-  }
 
   // If the group holds a required speed, it holds the one that's nearest to its center.
   spec nearest = min(max(width.units * number, rules.required_from.units), rules.required_to.units)

@@ -4,17 +4,14 @@ part proofs/guarantee
 
 import ./contract { Contract, Rules, Width }
 import ./duplicates { is_contradicted, is_original }
-import ./energy {
-  AnnualEnergy, all_deliver, all_fall_short, annual_energy, is_energy_of, shown_share_agrees,
-}
+import ./energy { AnnualEnergy, all_deliver, all_fall_short, annual_energy, is_energy_of }
 import ./groups {
   Group, annual_hours, group_number, group_samples, is_required, numbers_rise, samples_in,
   spans_curve,
 }
 import ./readings { Reading }
 import ./screening {
-  Fate, Sample, is_reason_for, is_sample_of, is_undisturbed, is_usable, judged_speed, screen,
-  used_samples,
+  Fate, Sample, is_reason_for, is_sample_of, is_undisturbed, is_usable, screen, used_samples,
 }
 import ./verdict {
   Verdict, fewest_readings, has_enough_evidence, judge, readings_needed, shortfall,
@@ -48,6 +45,7 @@ pub fn assess(contract: Contract, readings: [Reading]) -> Assessment {
     }
   }
 
+  // An exclusion gives the first reason that's true of the reading.
   claim every i in 0..readings.size {
     if result.fates[i] is :excluded(reason) {
       is_reason_for(contract, result.sectors, readings, i, reason)
@@ -154,7 +152,6 @@ pub fn assess(contract: Contract, readings: [Reading]) -> Assessment {
   proof groups_follow_samples(rules, groups, used_samples(fates))
 
   energy = annual_energy(contract, groups)
-  proof shown_share_agrees(energy, rules.guaranteed_percent)
   Assessment {
     verdict: judge(contract.rules, groups, energy),
     readings_needed: readings_needed(contract.rules, groups),
@@ -186,9 +183,9 @@ pub proof fn no_fewer_would_do(contract: Contract, readings: [Reading], had: Siz
       if later.fates[i] is :used(_) { earlier.fates[i] == later.fates[i] }
     }
 
+    // From here on, each group's size is a count of fates.
     groups_count_fates(rules.group_width, earlier.groups, earlier.fates)
     groups_count_fates(rules.group_width, later.groups, later.fates)
-    prove are_comparable(rules, earlier, later)
     only_added_fates_help(rules, earlier, later)
   }
 }
@@ -218,13 +215,14 @@ pub proof fn what_is_asked_for_is_enough(contract: Contract, readings: [Reading]
       if earlier.fates[i] is :used(_) { later.fates[i] == earlier.fates[i] }
     }
 
+    // From here on, each group's size is a count of fates.
     groups_count_fates(rules.group_width, earlier.groups, earlier.fates)
     groups_count_fates(rules.group_width, later.groups, later.fates)
-    prove are_comparable(rules, earlier, later)
     added_fates_fill_groups(rules, earlier, later)
   }
 }
 
+// Enough of the added readings were used, both in all and in each group that lacked some.
 pub spec fn supplies_needs(rules: Rules, assessment: Assessment, added: [Fate]) -> Bool {
   added.count(fate => fate is :used(_)) >= assessment.readings_needed
     and every group in assessment.groups {

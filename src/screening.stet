@@ -138,7 +138,7 @@ spec fn is_within_limits(curve: Curve, power: Power) -> Bool {
 }
 
 // The wind speed, corrected from the reading's own air to the contract's density if it gives one.
-pub spec fn judged_speed(rules: Rules, reading: Reading) -> Speed? {
+spec fn judged_speed(rules: Rules, reading: Reading) -> Speed? {
   match (rules.reference_air_density, reading.wind_speed, reading.temperature, reading.pressure) {
     (none, speed, _, _) => speed
     (some(reference), some(speed), some(temperature), some(pressure)) => {

@@ -64,11 +64,3 @@ proof fn year_follows_samples(rules: Rules, groups: [Group]) {
     group_follows_samples(rules, groups[groups.size - 1])
   }
 }
-
-// Rounding the share down to a guarantee's two places never carries it across one.
-pub proof fn shown_share_agrees(energy: AnnualEnergy, guaranteed: Share) {
-  require energy.promised >= 0
-  claim if energy.percent_of_promise() returns some(shown) {
-    (shown >= guaranteed) == (energy.measured * 10_000 >= energy.promised * guaranteed.units)
-  }
-}

@@ -127,11 +127,11 @@ proof fn only_added_fates_help(rules: Rules, earlier: Assessment, later: Assessm
       == used_in(width, group.number, later.fates[..had]) + used_in(width, group.number, added)
   }
 
+  // The total hours can only have come from the added readings too.
   counts_follow_fates(width, 0, earlier.fates, later.fates[..had])
   if earlier.groups.size > 0 {
     first = earlier.groups[0].number
     shortfalls_add_up(rules, first, earlier.groups, added)
-    one_more_group(width, first + earlier.groups.size, added)
   }
 }
 
@@ -152,9 +152,6 @@ proof fn added_fates_fill_groups(rules: Rules, earlier: Assessment, later: Asses
     group.samples.size >= earlier.groups[k].samples.size + shortfall(rules, earlier.groups[k])
   } by {
     counts_follow_fates(width, group.number, later.fates[..had], earlier.fates)
-    prove group.samples.size
-      == used_in(width, group.number, later.fates[..had])
-        + used_in(width, group.number, later.fates[had..])
   }
 
   counts_follow_fates(width, 0, later.fates[..had], earlier.fates)
