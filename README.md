@@ -66,24 +66,42 @@ pub fn describe(contract_json: Str, readings_csv: Str) -> Text {
 ```
 
 ## What's proved
-These hold for every contract and list of readings for which `assess` returns.
+These hold for every contract and list of readings for which `assess` returns. The claims are in
+[src/guarantee.stet](src/guarantee.stet), and on the functions that they name.
 
-- Every reading is either excluded with a reason, or counted in exactly one group: the one for its wind
-  speed. No period is used twice.
-- A period is never used if any of its rows says that it was an ordered slowdown. The groups, from
-  which the verdict is worked out, hold only used readings.
-- A reading is used only if the turbine was running, outside icing weather and outside every wake
-  sector. Working out the sectors from the positions is only tested.
-- A reading that's undisturbed, complete, plausible and within the curve is used, unless it repeats or
-  contradicts another. What counts as plausible is only tested.
+- Every reading is either excluded, with the first reason that's true of it, or counted in exactly one
+  group: the one for its wind speed. No period is used twice.
+- A period is never used if any of its rows says that it was an ordered slowdown.
+- A reading is used exactly when the turbine was running, outside icing weather and every wake sector,
+  the values that it needs are there, its wind is within the curve, its power is from -5% to 150% of
+  the curve's highest point, and it neither repeats an earlier reading nor contradicts another.
+- Every neighbor within the contract's reach has a wake sector, and there are no other sectors.
+  Where a sector's edges lie is only tested.
+- A used reading keeps its own power, and is compared with the line between the curve's two points
+  around its wind speed. If the contract has a reference density, that speed is corrected to it from the
+  reading's own temperature and pressure. The formulas for density and correction are only tested.
+- The measured and promised energies are each group's rounded mean times its hours in a year, added up
+  over the groups that have enough readings. The other groups are taken at their promise, and aren't
+  compared. Working out a group's hours from the site's wind is only tested.
 - There's a pass or a failure exactly when every required group has enough readings and the total hours
-  are reached. No more data is asked for then, and some is otherwise. The amount is only tested.
+  are reached. It's a pass exactly when the measured energy is at least the guaranteed share of the
+  promised. When a share is shown, it's on the same side of the guarantee as the verdict.
+- The data that's asked for is enough: that many more used readings give a verdict, if each group gets
+  what it lacks and no new row contradicts an old one. No fewer would do, in all or in any group,
+  whatever rows are added. In hours, it's rounded up to the next hundredth.
 - A turbine that gives the guaranteed share of its promise in every used reading is never failed. One
-  that's two watts or more short of that share in every used reading is never passed. Looking up the
-  promise in the curve is only tested.
+  that's two watts or more short of that share in every used reading is never passed. One that's short
+  by less can pass, which is the first open question in NOTES.md.
 
 ## What's only tested
-Besides those: reading the two files, which reason an exclusion gets, the air density correction, the
-weight of each group, the energy figures, all that's printed, and that nothing panics. The tests compare
-`assess` with a plain model on generated readings, and run the built command on up to ten years of
-readings from simulated turbines whose true performance is known.
+Besides the three formulas above: reading the two files, passing them to `assess`, all that's printed,
+and that nothing panics. Overflows and indexes that the compiler couldn't rule out are checked at run
+time, and would stop the program. A contract's own conditions are checked as it's read or made.
+
+- `assess` is compared with an exact model, on generated contracts with many neighbors, curves that
+  fall and every rule varied. The model has the same formulas, so it can't show that they're the
+  standard's.
+- Generated farms are written out as files and run through the command. Its three outputs are checked
+  against the assessment.
+- The built command runs on up to ten years of readings from simulated turbines whose true performance
+  is known. No real turbine's data has been tried.
