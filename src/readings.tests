@@ -100,6 +100,12 @@ test "a row that can't be split into the header's columns fails the file" {
     == "two columns have the same name, on line 1"
 }
 
+test "ditto marks in a column of notes don't hide a row" {
+  row = `2026-01-31T22:50:00Z,running,8,270,1,5,75,"`
+  text = header.replace("\n", ",note\n") + row + "\n" + row.replace("running", "slowdown")
+  expect refusal(text) == "line 2: a quote runs on into the next row"
+}
+
 test "a farm's readings are all read back, in either form" (seed: u64, is_danish: Bool) {
   readings = farm(seed).readings
   expect from_csv(to_csv(readings, is_danish)) == readings
