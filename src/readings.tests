@@ -1,3 +1,4 @@
+import random
 import ./farms { farm, to_csv }
 
 const header = "time,status,wind_speed,wind_direction,power,temperature,humidity\n"
@@ -104,6 +105,47 @@ test "ditto marks in a column of notes don't hide a row" {
   row = `2026-01-31T22:50:00Z,running,8,270,1,5,75,"`
   text = header.replace("\n", ",note\n") + row + "\n" + row.replace("running", "slowdown")
   expect refusal(text) == "line 2: a quote runs on into the next row"
+}
+
+// The header and some of a farm's rows, cell by cell, with a column of notes somewhere among them.
+fn sheet_with_notes(
+  edit rng: random.Rng,
+  readings: [Reading],
+  is_danish: Bool,
+) -> List<List<Text>> {
+  column = rng.between(0, 8)
+  to_csv(readings, is_danish).lines().map(line => {
+    var cells = line.split(if is_danish { ';' } else { ',' }).map(cell => Text(cell))
+    cells.insert(column, "note")
+    cells
+  })
+}
+
+fn sheet_text(sheet: [List<Text>], is_danish: Bool) -> Text {
+  sheet.map(cells => cells.join(if is_danish { ";" } else { "," })).join("\n")
+}
+
+test "no row is lost, wherever two stray quotes fall" (seed: u64, is_danish: Bool) {
+  var rng = random.new(seed)
+  readings = farm(seed).readings.first_items(4)
+  var sheet = sheet_with_notes(edit rng, readings, is_danish)
+  first = rng.below(sheet.size)
+  last = rng.between(first, sheet.size - 1)
+  column = rng.below(9)
+  sheet[first][column].insert(0, `"`)
+  sheet[last][if rng.chance(0.8) { column } else { rng.below(9) }].add(`"`)
+  found = from_csv(sheet_text(sheet, is_danish)) catch _ { return }
+  expect found == readings
+}
+
+test "a note may have several lines" (seed: u64, is_danish: Bool) {
+  var rng = random.new(seed)
+  readings = farm(seed).readings.first_items(4)
+  note = "\"Checked at 2026-01-31T22:50:00Z:\r\n\r\nvane, cups; 8,25\""
+  var sheet = sheet_with_notes(edit rng, readings, is_danish)
+  edit row = sheet[rng.below(sheet.size)]
+  row[row.find("note") else panic("each row has a note")] = note
+  expect from_csv(sheet_text(sheet, is_danish)) == readings
 }
 
 test "a farm's readings are all read back, in either form" (seed: u64, is_danish: Bool) {
