@@ -38,6 +38,7 @@ pub table Problem | message: Str {
   off_the_mark    | "the time isn't on a ten-minute mark"
   bad_status      | "the status isn't running, slowdown, iced or stopped"
   wrong_mark      | "a number has the wrong decimal mark, or a thousands mark"
+  runaway_quote   | "a quote runs on into the next row"
 }
 
 pub BadRow is Shown {
@@ -53,7 +54,9 @@ pub fn from_csv(text: Str) -> List<Reading> {
   options = csv.RecordOptions { allow_missing: optional_columns, trim_cells: true }
   var rows = csv.named_reader(text, separator), readings = List<Reading>()
   check_header(rows.names)
+  check_quotes(rows.names, separator, rows.line)
   while rows.next() {
+    check_quotes(rows.row, separator, rows.line)
     if rows.row.all(cell => cell.is_blank()) { continue }
     row = rows.decode<Row>(options)
     reading = row.to_reading(mark) catch problem { fail BadRow { line: rows.line, problem } }
@@ -70,6 +73,19 @@ fn check_header(names: [Text]) {
   for column in csv.column_names<Row>() {
     is_present = names.any(name => name.trim() == column)
     if not is_present and not optional_columns.has(column) { fail MissingColumn { column } }
+  }
+}
+
+// Two stray quotes, such as ditto marks, make one cell of all that's between them, and the rows
+// there would be lost. A cell of several lines may be a note, but not if it has a row's time in it.
+fn check_quotes(cells: [Text], separator: csv.Separator, line: Int) {
+  for cell in cells {
+    if not cell.has('\n') { continue }
+    for text in cell.lines() {
+      if text.split(separator).any(piece => time.parse(piece.trim()) is not none) {
+        fail BadRow { line, problem: :runaway_quote }
+      }
+    }
   }
 }
 
