@@ -39,6 +39,16 @@ test "a number that may have a thousands mark is refused" {
   }
 }
 
+test "a number with a space for its thousands isn't taken for a gap" {
+  row = "2026-01-31T22:50:00Z;running;8;270;{each("1 300,5", "1\u{a0}300,5", "1'300")};5;75"
+  expect from_csv(header.replace(",", ";") + row) fails BadRow { line: 2, problem: :wrong_mark }
+}
+
+test "a word with a point in it is a gap, and not a number with the wrong mark" {
+  row = "2026-01-31T22:50:00Z;running;8,25;270;n.a.;-1,5;75"
+  expect from_csv(header.replace(",", ";") + row) == [Reading { ..typical(), power: none }]
+}
+
 test "columns are found by name, and humidity may be left out" {
   text = "power,pitch,time,temperature,wind_direction,wind_speed,status\n"
     + "1500.5,2,2026-01-31T22:50:00Z,-1.5,270,8.25,running"
