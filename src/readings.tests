@@ -158,6 +158,40 @@ test "a note may have several lines" (seed: u64, is_danish: Bool) {
   expect from_csv(sheet_text(sheet, is_danish)) == readings
 }
 
+// The power of a row whose other cells are in order.
+fn read_power(cell: Str, is_danish: Bool) -> Power? {
+  cells: List<Text> = ["2026-01-31T22:50:00Z", "running", "8", "270", "\"{cell}\"", "5", "75"]
+  separator = if is_danish { ";" } else { "," }
+  from_csv(header.replace(",", separator) + cells.join(separator))[0].power
+}
+
+// Losing only the large numbers, or only the negative ones, would skew a group's mean.
+test "a number is read as it's meant or refused, and never lost" (power: Power, is_danish: Bool) {
+  minus = each("-", "\u{2212}")
+  point = each(".", ",")
+  thousands = each("", ".", ",", " ", "\u{a0}", "\u{2009}", "\u{202f}", "'", "\u{2019}", "_")
+  (whole, fraction) = (power.units.abs() / 1000, power.units.abs() % 1000)
+  digits = whole.with_commas().replace(",", thousands)
+  cell = "{if power < 0 { minus } else { "" }}{digits}{point}{fraction.zero_pad(3)}"
+  found = read_power(cell, is_danish) catch e {
+    expect e is BadRow { problem: :wrong_mark, .. }
+    expect (point == ",") != is_danish or digits != "{whole}"
+    return
+  }
+
+  expect found == power
+}
+
+test "a word is a gap, whatever marks it has" (seed: u64, is_danish: Bool) {
+  var rng = random.new(seed)
+  var word = Text(each("na", "NaN", "---", "#DIV/0!", "Err502", "1#QNAN", "nodata"))
+  for _ in 0..rng.below(4) {
+    word.insert(rng.between(0, word.size), rng.choice([".", ",", " "]) else panic("it has three"))
+  }
+
+  expect read_power(word, is_danish) is none
+}
+
 test "a farm's readings are all read back, in either form" (seed: u64, is_danish: Bool) {
   readings = farm(seed).readings
   expect from_csv(to_csv(readings, is_danish)) == readings
