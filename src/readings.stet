@@ -146,9 +146,28 @@ fn parse_pressure(cell: Str, mark: DecimalMark) -> Pressure? {
   Pressure.of(try parse_number<Hectopascals>(cell, mark))
 }
 
-// Rounds to D's places. The other decimal mark is refused, since it may be marking thousands: a
-// Danish 1.500 kW mustn't be taken for one and a half.
+// Rounds to D's places, and returns none for what isn't a number. A number with any mark but the
+// file's own is refused. A Danish 1.500 kW mustn't be taken for one and a half, and to take 1 500
+// for a gap would leave only the lower readings to judge by.
 fn parse_number<D: Decimal>(cell: Str, mark: DecimalMark) -> D? {
-  if cell.has(if mark is :comma { '.' } else { ',' }) { fail Problem.wrong_mark }
-  D.from_float(try cell.replace(",", ".").to_float(), :half_even)
+  text = cell.replace(unicode_minus, "-")
+  has_other_mark = text.has(if mark is :comma { '.' } else { ',' })
+  if not has_other_mark and text.replace(",", ".").to_float() is some(number) {
+    return D.from_float(number, :half_even)
+  }
+
+  if is_number_without_marks(text) { fail Problem.wrong_mark }
+  none
+}
+
+const unicode_minus = "\u{2212}"
+
+fn is_number_without_marks(text: Str) -> Bool {
+  var bare = ""
+  for char in text.chars {
+    is_mark = char.is_space() or char is '.' | ',' | '\'' | '\u{2019}' | '_'
+    if not is_mark { bare.push_char(char) }
+  }
+
+  bare.to_float() is some(number) and number.is_finite()
 }
