@@ -56,6 +56,12 @@ test "columns are found by name, and humidity may be left out" {
   expect from_csv(text.replace("status", "state")) fails MissingColumn { column: "status" }
 }
 
+test "an optional column isn't ignored for its capital letter" {
+  text =
+    header.replace("humidity", "Humidity") + "2026-01-31T22:50:00Z,running,8.25,270,1500.5,-1.5,75"
+  expect from_csv(text) == [typical()]
+}
+
 test "a sensor that dropped out leaves a gap" {
   cell = each("", "NaN", "n/a", "-999999", "1e300")
   expect read_row("2026-01-31T22:50:00Z,,{cell},{cell},{cell},{cell},{cell}") == Reading {
