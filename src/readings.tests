@@ -203,6 +203,18 @@ test "a farm's readings are all read back, in either form" (seed: u64, is_danish
   expect from_csv(to_csv(readings, is_danish)) == readings
 }
 
+test "every column is found, whatever its capitals and spaces" (seed: u64, is_danish: Bool) {
+  var rng = random.new(seed)
+  readings = farm(seed).readings.first_items(4)
+  var sheet = sheet_with_notes(edit rng, readings, is_danish)
+  for edit name in sheet[0] {
+    if rng.chance(0.3) { name = name.upper_ascii() }
+    if rng.chance(0.3) { name = " {name} " }
+  }
+
+  expect from_csv(sheet_text(sheet, is_danish)) == readings
+}
+
 test "an empty file is refused, but a header alone isn't" {
   expect from_csv(header).is_empty()
   expect from_csv("") fails MissingColumn { column: "time" }
