@@ -39,7 +39,8 @@ map such as UTM, speeds in m/s and power in kW. `annual_wind` is the site's Weib
 | `reference_air_density` | none | In kg/m³. If it's given, wind speeds are corrected to it |
 
 ### The readings
-A CSV with these columns, in any order. Semicolons with decimal commas work too.
+A CSV in UTF-8 with these columns, in any order, with or without capitals. Other columns are ignored.
+Semicolons with decimal commas work too.
 
 | Column | Holds |
 |-|-|

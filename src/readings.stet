@@ -53,8 +53,9 @@ pub fn from_csv(text: Str) -> List<Reading> {
   mark: DecimalMark = if separator == ';' { :comma } else { :point }
   options = csv.RecordOptions { allow_missing: optional_columns, trim_cells: true }
   var rows = csv.named_reader(text, separator), readings = List<Reading>()
-  check_header(rows.names)
   check_quotes(rows.names, separator, rows.line)
+  rows.rename_columns(column_for)
+  check_header(rows.names)
   while rows.next() {
     check_quotes(rows.row, separator, rows.line)
     if rows.row.all(cell => cell.is_blank()) { continue }
@@ -68,11 +69,17 @@ pub fn from_csv(text: Str) -> List<Reading> {
 
 const optional_columns: [Str] = ["humidity", "pressure"]
 
+// Capitals don't matter, or a column headed Pressure would pass for one that was left out. Columns
+// that aren't read get no name, so that they can't clash.
+fn column_for(heading: Str) -> Text {
+  name = heading.trim().lower_ascii()
+  if csv.column_names<Row>().has(name) { name } else { "" }
+}
+
 // Without this, a wrong file that has no rows would pass for one with no readings.
 fn check_header(names: [Text]) {
   for column in csv.column_names<Row>() {
-    is_present = names.any(name => name.trim() == column)
-    if not is_present and not optional_columns.has(column) { fail MissingColumn { column } }
+    if not names.has(column) and not optional_columns.has(column) { fail MissingColumn { column } }
   }
 }
 

@@ -113,8 +113,9 @@ test "a row that can't be split into the header's columns fails the file" {
   slowed = row.replace("running", "slowdown")
   expect refusal(header + row.replace("75", `"75`) + "\n" + slowed)
     == "a quote isn't closed, on line 2"
-  expect refusal(header.replace("humidity", "status") + row.replace("75", "slowdown"))
-    == "two columns have the same name, on line 1"
+  expect refusal(
+    header.replace("humidity", each("status", " Status")) + row.replace("75", "slowdown")
+  ) == "two columns have the same name, on line 1"
 }
 
 test "ditto marks in a column of notes don't hide a row" {
