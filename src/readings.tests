@@ -29,6 +29,11 @@ test "a Danish spreadsheet's semicolons, decimal commas and blank rows are read"
   expect from_csv(text) == [typical()]
 }
 
+test "a blank row needn't have the header's length" {
+  text = header + "2026-01-31T22:50:00Z,running,8.25,270,1500.5,-1.5,75\n" + each(" \n", ",,\n")
+  expect from_csv(text) == [typical()]
+}
+
 test "a number that may have a thousands mark is refused" {
   expect from_csv(
     header.replace(",", ";") + "2026-01-31T22:50:00Z;running;8;270;1.500;5;75"
