@@ -221,6 +221,21 @@ test "every column is found, whatever its capitals and spaces" (seed: u64, is_da
   expect from_csv(sheet_text(sheet, is_danish)) == readings
 }
 
+test "blank rows only move the line numbers" (seed: u64, is_danish: Bool) {
+  var rng = random.new(seed)
+  readings = farm(seed).readings.first_items(4)
+  var sheet = sheet_with_notes(edit rng, readings, is_danish)
+  for _ in 0..rng.between(1, 30) {
+    blank_row = List.filled_by(rng.between(1, 12), _ => " ".repeat(rng.below(3)))
+    sheet.insert(rng.between(0, sheet.size), blank_row)
+  }
+
+  text = each("", "\u{feff}") + sheet_text(sheet, is_danish)
+  expect from_csv(text) == readings
+  expect refusal(text + "\nx")
+    == "a row has a different number of cells than the header, on line {sheet.size + 1}"
+}
+
 test "an empty file is refused, but a header alone isn't" {
   expect from_csv(header).is_empty()
   expect from_csv("") fails MissingColumn { column: "time" }
