@@ -31,7 +31,7 @@ SPEC.md is a brief, so these were decided here. The owner should check them agai
   So is one with no pressure, when the contract has a reference density.
 - The whole file is refused, with the line, for a time that's unreadable or off the ten-minute marks, an
   unknown status, a row of the wrong length, or a number with the other decimal mark or with any mark
-  for thousands, as in 1 300. A row of blank cells isn't a reading.
+  for thousands, as in 1 300. A row of blank cells is skipped, whatever its length.
 - It's also refused if stray quotes have made one cell of several rows. A note may have several lines.
 - Power below -5% or above 150% of the curve's highest point is excluded as a meter's fault.
 - Wind below the curve's first point or above its last is excluded. Between points the promise is linear.

@@ -48,7 +48,8 @@ pub BadRow is Shown {
 // Returns one reading for each row, in the file's order. A sensor that dropped out only leaves a
 // gap in its reading. But a row whose time or status can't be understood fails the whole file,
 // since it may be the only record of a slowdown.
-pub fn from_csv(text: Str) -> List<Reading> {
+pub fn from_csv(source: Str) -> List<Reading> {
+  text = with_blank_rows_emptied(source)
   separator = csv.guess_separator(text)
   mark: DecimalMark = if separator == ';' { :comma } else { :point }
   options = csv.RecordOptions { allow_missing: optional_columns, trim_cells: true }
@@ -58,7 +59,7 @@ pub fn from_csv(text: Str) -> List<Reading> {
   check_header(rows.names)
   while rows.next() {
     check_quotes(rows.row, separator, rows.line)
-    if rows.row.all(cell => cell.is_blank()) { continue }
+    if rows.row.all(cell => cell.is_blank()) { continue }  // Its blank cells were in quotes.
     row = rows.decode<Row>(options)
     reading = row.to_reading(mark) catch problem { fail BadRow { line: rows.line, problem } }
     readings.push(reading)
@@ -66,6 +67,19 @@ pub fn from_csv(text: Str) -> List<Reading> {
 
   readings
 }
+
+// The reader skips an empty line and still counts it, but refuses a blank row of the wrong length.
+fn with_blank_rows_emptied(source: Str) -> Text {
+  var text = ""
+  for line in source.trim_prefix("\u{feff}").lines() {
+    if line.skip(0, spaces_and_separators) < line.size { text.add(line) }
+    text.push('\n')
+  }
+
+  text
+}
+
+const spaces_and_separators = ascii_set(" \t,;|")
 
 const optional_columns: [Str] = ["humidity", "pressure"]
 

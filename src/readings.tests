@@ -34,6 +34,10 @@ test "a blank row needn't have the header's length" {
   expect from_csv(text) == [typical()]
 }
 
+test "a row of blank cells in quotes isn't a reading" {
+  expect from_csv(header + `"","","", ," ","",""`).is_empty()
+}
+
 test "a number that may have a thousands mark is refused" {
   expect from_csv(
     header.replace(",", ";") + "2026-01-31T22:50:00Z;running;8;270;1.500;5;75"
