@@ -1,5 +1,5 @@
 import ./farms { farm }
-import ./fixtures { small_contract }
+import ./fixtures { small_contract, small_rules }
 import ./guarantee { assess }
 
 test "the summary gives the verdict, and all that's still needed" (seed: u64) {
@@ -32,4 +32,12 @@ test "a summary with no neighbors and no readings says so" {
   lines = to_text(contract, assess(contract, [])).lines()
   expect lines.has("No neighbor is near enough to disturb the wind.")
   expect lines.any(line => line.words().list() == ["share", "-", "95.00%", "is", "guaranteed"])
+}
+
+// The group at 16 m/s begins at 15, where the curve ends.
+test "the summary doesn't ask for wind that's beyond the curve" {
+  contract =
+    small_contract(Rules { ..small_rules, group_width: 2, required_from: 13, required_to: 15 })
+  expect to_text(contract, assess(contract, [])).lines()[2]
+    == "Wind speeds that lack readings: 14, 15 m/s"
 }
