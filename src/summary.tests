@@ -1,6 +1,8 @@
+import ./curve { highest_speed, lowest_speed }
 import ./farms { farm }
-import ./fixtures { small_contract, small_rules }
+import ./fixtures { clean_reading, small_contract, small_rules }
 import ./guarantee { assess }
+import ./units { MetersPerSecond }
 
 test "the summary gives the verdict, and all that's still needed" (seed: u64) {
   case = farm(seed)
@@ -40,4 +42,23 @@ test "the summary doesn't ask for wind that's beyond the curve" {
     small_contract(Rules { ..small_rules, group_width: 2, required_from: 13, required_to: 15 })
   expect to_text(contract, assess(contract, [])).lines()[2]
     == "Wind speeds that lack readings: 14, 15 m/s"
+}
+
+test "readings at the speeds that the summary names fill every required group" (seed: u64) {
+  drawn = farm(seed).contract
+  rules = Rules {
+    ..drawn.rules,
+    required_from: lowest_speed(drawn.power_curve),
+    required_to: highest_speed(drawn.power_curve),
+    min_readings_per_group: 1,
+    min_total_hours: 0,
+    icing_max_temperature: 2,
+    reference_air_density: none,
+  }
+
+  contract = Contract { ..drawn, neighbors: [], rules }
+  line = to_text(contract, assess(contract, [])).lines()[2]
+  speeds = line.words().filter_map(word => MetersPerSecond.read(word.trim_suffix(",")))
+  readings = List.filled_by(speeds.size, i => clean_reading(i, speeds[i], 0))
+  expect assess(contract, readings).readings_needed == 0
 }
