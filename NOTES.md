@@ -42,7 +42,8 @@ SPEC.md is a brief, so these were decided here. The owner should check them agai
   neighbor that's exactly at the reach. Every neighbor is taken to be running, and the wind to be
   measured at the tested turbine, so a separate mast's own wakes aren't considered.
 - Groups are centered on multiples of the width, and a speed halfway between two goes in the higher.
-  A group is required if it holds any required speed.
+  A group is required if it holds any required speed. Tables name a group by its center. If that's
+  beyond the curve, the summary asks for readings at the curve's end.
 - Annual energy is each group's mean power times its hours in a year of 8,760, and at least 0.01 hours.
   The promise is averaged over the same readings. Both means are rounded to a watt in the maker's favor.
 - Exactly the guaranteed share is a pass. The share that's shown is rounded down.

@@ -1,5 +1,5 @@
 // The output that the maker promised at each wind speed.
-import ./units { Power, Speed }
+import ./units { MetersPerSecond, Power, Speed }
 
 pub type PromisedPower = Power where it >= 0
 pub data Point { wind_speed: Speed, power: PromisedPower }
@@ -23,6 +23,13 @@ pub fn highest_speed(curve: Curve) -> Speed {
   claim every point in curve { point.wind_speed <= result }
 
   curve[curve.size - 1].wind_speed
+}
+
+// The center of a group at either end may be just beyond the curve.
+pub fn nearest_speed(curve: Curve, center: MetersPerSecond) -> Speed {
+  claim result == max(lowest_speed(curve), min(center, highest_speed(curve)))
+
+  center.clamp(lowest_speed(curve), highest_speed(curve))
 }
 
 proof fn all_rise(points: [Point]) {

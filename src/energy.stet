@@ -5,7 +5,7 @@
 part proofs/energy
 
 import ./contract { Contract, Rules }
-import ./curve { highest_speed, lowest_speed, promised_at }
+import ./curve { highest_speed, lowest_speed, nearest_speed, promised_at }
 import ./groups { Group }
 import ./screening { Sample }
 import ./units { Hours, KilowattHours, Kilowatts, Percent, Share }
@@ -136,9 +136,8 @@ fn assumed_energy(contract: Contract, group: Group) -> KilowattHours {
 
   if has_enough_readings(contract.rules, group) { return 0 }
 
-  // The center of a group at either end may be just beyond the curve.
   curve = contract.power_curve
-  speed = group.center.clamp(lowest_speed(curve), highest_speed(curve))
+  speed = nearest_speed(curve, group.center)
   energy_of(promised_at(curve, speed) else panic("it's within the curve"), group.annual_hours)
 }
 

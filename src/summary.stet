@@ -2,6 +2,7 @@
 import printf
 import unicode
 import ./contract { Contract, Rules }
+import ./curve { nearest_speed }
 import ./energy { AnnualEnergy, has_enough_readings, mean_power, mean_promised }
 import ./groups { Group }
 import ./guarantee { Assessment }
@@ -31,7 +32,10 @@ fn verdict_section(contract: Contract, assessment: Assessment) -> Text {
   text.add("Usable data still needed: {hours_for(needed)} hours ({count})\n")
   lacking = assessment.groups.filter(group => shortfall(contract.rules, group) > 0)
   if not lacking.is_empty() {
-    speeds = lacking.map(group => group.center.text().without_trailing_zeros())
+    speeds = lacking.map(group => {
+      nearest_speed(contract.power_curve, group.center).text().without_trailing_zeros()
+    })
+
     text.add("Wind speeds that lack readings: {speeds.join(", ")} m/s\n")
   }
 

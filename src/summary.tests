@@ -17,8 +17,9 @@ test "the summary gives the verdict, and all that's still needed" (seed: u64) {
   least = case.contract.rules.min_readings_per_group
   lacking = assessment.groups.filter(group => group.is_required and group.samples.size < least)
   listed = lines[2].strip_prefix("Wind speeds that lack readings: ") else ""
+  curve = case.contract.power_curve
   expect listed.words().filter_map(word => word.trim_suffix(",").to_float())
-    == lacking.map(group => F64(group.center))
+    == lacking.map(group => F64(group.center.clamp(lowest_speed(curve), highest_speed(curve))))
 
   // The table of groups comes last.
   for i, row in lines.last_items(assessment.groups.size) {
