@@ -8,19 +8,64 @@ cd user
 stet add "$root" farm/turbine
 
 cat > src/main.stet <<'END'
-import farm/turbine { Contract }
+import farm/turbine { Contract, Reading, Rules }
 
 const contract_json: Str = embed "contract.json"
 const readings_csv: Str = embed "readings.csv"
 
 fn main() {
   contract = Contract.from_json(contract_json)
-  assessment = turbine.assess(contract, turbine.readings_from_csv(readings_csv))
-  Console.print(assessment.verdict.name)
+  readings = turbine.readings_from_csv(readings_csv)
+  assessment = turbine.assess(contract, readings)
+  Console.print(turbine.summary_text(contract, assessment).trim_end())
+  Console.print(turbine.summary_json(contract, assessment).trim_end())
+  Console.print(turbine.audit_csv(contract, readings, assessment).trim_end())
+}
+
+test "a contract and readings can be made in code, and what's still needed can be read" {
+  rules = Rules { guaranteed_percent: 95, required_from: 8, required_to: 8, min_total_hours: 1 }
+  contract = Contract {
+    turbine: turbine.Turbine { name: "T1", east: 0, north: 0, rotor_diameter: 100 },
+    neighbors: [],
+    power_curve: [
+      turbine.Point { wind_speed: 8, power: 1000 },
+      turbine.Point { wind_speed: 9, power: 1200 },
+    ],
+    annual_wind: turbine.AnnualWind { weibull_scale: 9.0, weibull_shape: 2.0 },
+    rules,
+  }
+
+  slowed = Reading {
+    start: Moment.epoch(),
+    status: :slowdown,
+    wind_speed: 8,
+    wind_direction: 270,
+    power: 100,
+    temperature: 10,
+  }
+
+  assessment = turbine.assess(contract, [slowed])
+  expect (assessment.verdict, assessment.fates[0]) == (:inconclusive, :excluded(:slowdown))
+  expect turbine.hours_for(assessment.readings_needed) == 1
+  expect assessment.groups.map(group => turbine.shortfall(rules, group)) == [3, 0, 0]
+}
+
+test "a file's faults can be told apart" {
+  expect turbine.readings_from_csv("") fails turbine.MissingColumn { column: "time" }
+  expect turbine.readings_from_csv(readings_csv.replace("running", "on")) fails turbine.BadRow {
+    problem: :bad_status,
+    ..,
+  }
 }
 END
 
 cp "$root/example/contract.json" src/
-python3 "$root/example/simulate.py" 60 0.94 > src/readings.csv
+python3 "$root/example/simulate.py" 7 0.94 > src/readings.csv
+stet test
+
+# Whatever the command prints, a caller can have too.
+for output in summary json audit; do
+  "$PROGRAM" src/contract.json src/readings.csv --output "$output"
+done > expected
 stet run > got
-echo missed | diff - got
+diff expected got
