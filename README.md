@@ -52,16 +52,14 @@ Semicolons with decimal commas work too.
 | `pressure` | In hPa at hub height. It's needed only with `reference_air_density` |
 
 ### As a library
-Only src/main.stet touches files. The rest works on values, and `assess` is the way in:
+In your own Stet project, run `stet add DIR farm/turbine`, where DIR is this folder. The library
+touches no files, and [turbine.stet](turbine.stet) lists all that it offers.
 
 ```stet
-import /src/contract { Contract }
-import /src/guarantee { assess }
-import /src/readings
-import /src/verdict { hours_for }
+import farm/turbine { Contract, assess, hours_for, readings_from_csv }
 
 pub fn describe(contract_json: Str, readings_csv: Str) -> Text {
-  assessment = assess(Contract.from_json(contract_json), readings.from_csv(readings_csv))
+  assessment = assess(Contract.from_json(contract_json), readings_from_csv(readings_csv))
   "{assessment.verdict.name}, {hours_for(assessment.readings_needed)} hours needed"
 }
 ```

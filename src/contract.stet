@@ -45,4 +45,6 @@ pub type MinHours = Int where 0 <= it <= 1_000_000_000
 pub Contract is Json
 
 // An unknown field is refused, or a misspelled rule would silently get its default.
-pub fn Contract.from_json(source: [u8]) -> Contract { json.decode_strict<Contract>(source) }
+pub fn Contract.from_json(source: [u8]) -> Contract fails json.Error {
+  json.decode_strict<Contract>(source)
+}

@@ -1,5 +1,4 @@
-// The library's way in. Make a Contract and some Readings, in code or with `Contract.from_json` and
-// `readings.from_csv`, and pass them to `assess`.
+// Takes a contract and its readings to a verdict, and states what's proved of that.
 part proofs/guarantee
 
 import ./contract { Contract, Rules, Width }

@@ -1,0 +1,106 @@
+// Judges whether a wind turbine meets its promised power curve. This is all that another project
+// sees. The work is done in src/, and what's proved of `assess` is in src/guarantee.stet.
+pub module
+
+import csv
+import ./src/air
+import ./src/contract as terms
+import ./src/curve
+import ./src/energy
+import ./src/exports
+import ./src/groups
+import ./src/guarantee
+import ./src/readings as rows
+import ./src/screening
+import ./src/summary
+import ./src/units
+import ./src/verdict
+import ./src/wakes
+
+// What goes in. `Contract.from_json` reads a contract.
+pub type Contract = terms.Contract
+pub type Rules = terms.Rules
+pub type AnnualWind = terms.AnnualWind
+pub type Turbine = wakes.Turbine
+pub type Curve = curve.Curve
+pub type Point = curve.Point
+pub type Reading = rows.Reading
+pub type Status = rows.Status
+
+// What comes out.
+pub type Assessment = guarantee.Assessment
+pub type Verdict = verdict.Verdict
+pub type AnnualEnergy = energy.AnnualEnergy
+pub type Group = groups.Group
+pub type Sector = wakes.Sector
+pub type Fate = screening.Fate
+pub type Sample = screening.Sample
+pub type Reason = screening.Reason
+
+// Why a file of readings is refused.
+pub type MissingColumn = rows.MissingColumn
+pub type BadRow = rows.BadRow
+pub type Problem = rows.Problem
+
+// The units of their fields.
+pub type Celsius = units.Celsius
+pub type Degrees = units.Degrees
+pub type Hectopascals = units.Hectopascals
+pub type Hours = units.Hours
+pub type KilowattHours = units.KilowattHours
+pub type Kilowatts = units.Kilowatts
+pub type Meters = units.Meters
+pub type MetersPerSecond = units.MetersPerSecond
+pub type Percent = units.Percent
+
+// The ranges of their fields.
+pub type Density = air.Density
+pub type PromisedPower = curve.PromisedPower
+pub type AnnualHours = groups.AnnualHours
+pub type PeriodStart = rows.PeriodStart
+pub type MinHours = terms.MinHours
+pub type MinReadings = terms.MinReadings
+pub type Scale = terms.Scale
+pub type Shape = terms.Shape
+pub type Width = terms.Width
+pub type Direction = units.Direction
+pub type Power = units.Power
+pub type Pressure = units.Pressure
+pub type Share = units.Share
+pub type Speed = units.Speed
+pub type Temperature = units.Temperature
+pub type Coordinate = wakes.Coordinate
+pub type Diameter = wakes.Diameter
+pub type Reach = wakes.Reach
+
+// Returns one reading for each row, in the file's order.
+pub fn readings_from_csv(text: Str) -> List<Reading>
+    fails MissingColumn | BadRow | csv.ParseError | csv.RecordError {
+  rows.from_csv(text)
+}
+
+// The readings may be in any order.
+pub fn assess(contract: Contract, readings: [Reading]) -> Assessment {
+  guarantee.assess(contract, readings)
+}
+
+// How many more readings this group has to have.
+pub fn shortfall(rules: Rules, group: Group) -> Size { verdict.shortfall(rules, group) }
+
+// How long that many readings take, rounded up.
+pub fn hours_for(readings: Int) -> Hours { verdict.hours_for(readings) }
+
+// The command's three outputs. Pass the contract and the readings that were assessed.
+pub fn summary_text(contract: Contract, assessment: Assessment) -> Text {
+  summary.to_text(contract, assessment)
+}
+
+pub fn summary_json(contract: Contract, assessment: Assessment) -> Text {
+  exports.to_json(contract, assessment)
+}
+
+pub fn audit_csv(contract: Contract, readings: [Reading], assessment: Assessment) -> Text {
+  require readings.size == assessment.fates.size
+
+  exports.to_audit_csv(contract, readings, assessment.fates)
+}
