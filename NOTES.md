@@ -3,14 +3,27 @@
 ## Open questions
 SPEC.md is a brief, so these were decided here. The owner should check them against the contract.
 
+- **Which codes does the logger write for a failed meter?** One that's from -5% to 150% of the curve's
+  highest point is taken for real power, with no warning. On an 8 MW turbine, 9999 in 3% of the rows
+  turns a miss at 94.0% into a pass at 98.1%. On a 3 MW one, -99 in 1% turns 97.5% into a miss. For now
+  the operator has to blank such cells. The contract could list the codes instead.
+- **Should humidity enter the air's density?** The air is treated as dry, which is against the maker:
+  a simulated turbine that gives 97.1% in moist air scores 96.92%, and misses a 97% guarantee. Allowing
+  for it would need a rule for readings that have no humidity.
+- **Should a file that looks mistaken be refused?** Units are taken on trust. Power in MW gives a miss
+  at 0.09%, and humidity from 0 to 1 lets icing through, which turned 97.5% into a miss. With a
+  reference density and no `pressure` column, every reading is excluded and more hours are asked for.
+- **Should there be a verdict if nothing is promised?** If the curve is zero in every group that's
+  compared, a turbine that gives nothing has met it. Such a contract could be refused instead.
 - **Which wins, rule 6 or the rounding in the maker's favor?** They disagree for a turbine that's short
   in every usable period, but in some by less than two watts. Today the rounding wins, so such a
   turbine can pass: 600.099 and 600.100 kW meet a 100% guarantee of 600.100 and 600.101. That keeps
-  the verdict in line with the energy that's printed, and rounding from ever causing a miss.
+  the verdict in line with the energy that's printed, and the means' rounding from causing a miss.
 - **Does measurement uncertainty count in the maker's favor?** No allowance is made for it. If the
   contract grants one, take it off `guaranteed_percent`. "Inconclusive" only means too little data.
 - **Does a breakdown count as poor performance?** No: a period marked `stopped` is excluded, as a
-  matter of availability. A turbine marked `running` that gives nothing does count.
+  matter of availability. So a turbine that trips in every wind above 16.5 m/s can pass, if those speeds
+  aren't required. A turbine marked `running` that gives nothing does count.
 - **How are ordered slowdowns known?** Only from each reading's `status`. The operator has to mark
   every period that an order touched, even in part, since low output alone can't show an order.
 - **Do wind speeds outside the required range count?** Yes, in each group that has enough readings.
@@ -22,7 +35,7 @@ SPEC.md is a brief, so these were decided here. The owner should check them agai
 4. No pass or failure is issued while a required wind speed group has too few readings.
 5. I'm told exactly how much data is still needed, and at which wind speeds.
 6. A turbine that delivers the guaranteed share in every usable period is never failed, and one that
-   falls short of it in every usable period is never passed. See the first open question.
+   falls short of it in every usable period is never passed. See the open question on rounding.
 7. A pass or a failure follows from the energy that's reported, and that energy from the groups.
 
 ## Other rules
@@ -50,4 +63,5 @@ SPEC.md is a brief, so these were decided here. The owner should check them agai
 - A group that isn't required and has too few readings is left out of both sides of the comparison.
   Its readings still count as used, and toward the total hours.
 - The hours still needed are usable hours at the right wind speeds. Collecting them takes longer.
-- The density correction is for a turbine with pitch control, and treats the air as dry.
+- The density correction is for a turbine with pitch control. The corrected speed is rounded to the
+  nearest 0.01 m/s, and it's the one that's grouped and asked for.

@@ -21,7 +21,8 @@ place of 7, it's `missed`.
     Wind speeds that lack readings: 13.5, 15.5, 16 m/s
 
 `--output json` prints the same for programs, and `--output audit` prints a CSV of what became of each
-reading. The exit code is 0 for any verdict, 2 for bad input, and 3 if the output was lost.
+reading. The exit code is 0 for any verdict, 2 for bad input, and 3 if the output was lost (141 if
+it went to a pipe that was closed).
 
 ### The contract
 See [example/contract.json](example/contract.json). Positions and diameters are in meters on a flat
@@ -66,7 +67,9 @@ pub fn describe(contract_json: Str, readings_csv: Str) -> Text {
 
 ## What's proved
 These hold for every contract and list of readings for which `assess` returns. The claims are in
-[src/guarantee.stet](src/guarantee.stet), and on the functions that they name.
+[src/guarantee.stet](src/guarantee.stet), and on the functions that they name. They take the
+readings as true: an unmarked slowdown, a wrong unit or an error code that looks like real power can
+still give the wrong verdict.
 
 - Every reading is either excluded, with the first reason that's true of it, or counted in exactly one
   group: the one for its wind speed. No period is used twice.
@@ -77,8 +80,9 @@ These hold for every contract and list of readings for which `assess` returns. T
 - Every neighbor within the contract's reach has a wake sector, and there are no other sectors.
   Where a sector's edges lie is only tested.
 - A used reading keeps its own power, and is compared with the line between the curve's two points
-  around its wind speed. If the contract has a reference density, that speed is corrected to it from the
-  reading's own temperature and pressure. The formulas for density and correction are only tested.
+  around its wind speed, rounded down to a watt. If the contract has a reference density, that speed is
+  corrected to it from the reading's own temperature and pressure. The formulas for density and
+  correction are only tested.
 - The measured and promised energies are each group's rounded mean times its hours in a year, added up
   over the groups that have enough readings. The other groups are taken at their promise, and aren't
   compared. Working out a group's hours from the site's wind is only tested.
@@ -90,7 +94,7 @@ These hold for every contract and list of readings for which `assess` returns. T
   whatever rows are added. In hours, it's rounded up to the next hundredth.
 - A turbine that gives the guaranteed share of its promise in every used reading is never failed. One
   that's two watts or more short of that share in every used reading is never passed. One that's short
-  by less can pass, which is the first open question in NOTES.md.
+  by less can pass, which is an open question in NOTES.md.
 
 ## What's only tested
 Besides the three formulas above: reading the two files, passing them to `assess`, all that's printed,
@@ -102,5 +106,8 @@ time, and would stop the program. A contract's own conditions are checked as it'
   standard's.
 - Generated farms are written out as files and run through the command. Its three outputs are checked
   against the assessment.
+- Files are read with stray quotes, blank rows, capitals in the header and numbers in many forms. No
+  row or number may be lost without the file being refused.
+- The library is added to another project, where it has to give the command's three outputs.
 - The built command runs on up to ten years of readings from simulated turbines whose true performance
   is known. No real turbine's data has been tried.

@@ -195,7 +195,8 @@ fn may_ice(rules: Rules, temperature: Temperature, humidity: Share?) -> Bool {
 }
 
 // Loggers write codes such as -999 and 9999 for a failed meter, and one would swamp its group's
-// mean. No working turbine draws a twentieth of its rated power, or gives half as much again.
+// mean. No working turbine draws a twentieth of its rated power, or gives half as much again. A
+// code that's within those limits gets through, which is an open question in NOTES.md.
 fn is_plausible(curve: Curve, power: Power) -> Bool {
   claim result == is_within_limits(curve, power)
 
