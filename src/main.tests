@@ -151,3 +151,119 @@ test "the command reports what the library finds" (seed: u64, is_danish: Bool) w
     }
   })
 }
+
+// A turbine with no neighbors. The curve's points are in m/s and kW.
+fn lone_turbine(points: [(Int, Int)], rules: Str) -> Text {
+  curve = points.map(((speed, power)) => "\{\"wind_speed\": {speed}, \"power\": {power}}")
+  """
+    \{
+      "turbine": \{"name": "T1", "east": 0, "north": 0, "rotor_diameter": 160},
+      "neighbors": [],
+      "power_curve": [{curve.join(", ")}],
+      "annual_wind": \{"weibull_scale": 9, "weibull_shape": 2},
+      "rules": \{"guaranteed_percent": 97, "min_total_hours": 0, {rules}}
+    }
+    """
+}
+
+fn large_turbine(more_rules: Str = "") -> Text {
+  lone_turbine([(12, 8000), (13, 8000)], `"required_from": 12.5, "required_to": 12.5` + more_rules)
+}
+
+// The rows are given without their times, and are for one period after another.
+fn sheet(more_columns: Str, rows: [Str]) -> Text {
+  var text = "time,status,wind_speed,wind_direction,power,temperature{more_columns}\n"
+  for i, row in rows { text.add("{period_start(i)},{row}\n") }
+  text
+}
+
+fn period_start(i: Int) -> Text { "2026-02-01T{(i / 6).zero_pad(2)}:{i % 6}0:00Z" }
+
+// The audit of periods that follow one another, as a sheet's do.
+fn audit(fates: [Str]) -> CommandResult {
+  var stdout = "time,fate,group,reason\n"
+  for i, fate in fates { stdout.add("{period_start(i)},{fate}\n") }
+  CommandResult { stdout }
+}
+
+fn run_on(contract: Str, rows: Str, options: Str = "") -> CommandResult {
+  write_file("contract", contract)
+  write_file("readings", rows)
+  run_command("contract readings {options}")
+}
+
+test "a failed meter's 9999 doesn't pass a large turbine" with scenarios {
+  rows = sheet("", [
+    "running,12.5,270,7520,10",
+    "running,12.5,270,7520,10",
+    "running,12.5,270,9999,10",
+    "running,12.5,270,7520,10",
+  ])
+  expected = """
+    T1: missed
+
+    Annual energy
+      measured    1477.4 MWh  in the groups with enough readings
+      promised    1571.7 MWh  in the same groups
+      share           94.00%  97.00% is guaranteed
+      whole year  3051.1 MWh  if the other groups are as promised
+
+    Readings: 4
+      used               3
+      implausible power  1
+
+    No neighbor is near enough to disturb the wind.
+
+      m/s  hours/year  readings  mean kW  promised kW
+    12.00      106.77         0        -            -  not required
+    12.50      196.46         3   7520.0       8000.0
+    13.00       89.95         0        -            -  not required
+
+    """
+  with_tool(() => {
+    expect run_on(large_turbine(), rows) == CommandResult { stdout: expected }
+  })
+}
+
+test "an error code is matched to the watt, and an earlier reason comes first" with scenarios {
+  rows = sheet("", [
+    "running,12.5,270,-99,10",
+    "running,12.5,270,-99.001,10",
+    "running,12.5,270,9999.0004,10",
+    "running,12.5,270,9998.999,10",
+    "slowdown,12.5,270,9999,10",
+    "running,12.5,270,9999,-3",
+    "running,20,270,9999,10",
+  ])
+  with_tool(() => {
+    expect run_on(large_turbine(), rows, "--output audit") == audit([
+      "excluded,,implausible_power",
+      "used,12.50,",
+      "excluded,,implausible_power",
+      "used,12.50,",
+      "excluded,,slowdown",
+      "excluded,,icing_weather",
+      "excluded,,implausible_power",
+    ])
+  })
+}
+
+test "a contract's error codes replace the usual ones" with scenarios {
+  contract = large_turbine(`, "power_error_codes": [8888.8, -999999]`)
+  rows = sheet("", [
+    "running,12.5,270,8888.80,10",
+    "running,12.5,270,9999,10",
+    "running,12.5,270,-99,10",
+    "running,12.5,270,-999,10",
+    "running,12.5,270,-999999,10",
+  ])
+  with_tool(() => {
+    expect run_on(contract, rows, "--output audit") == audit([
+      "excluded,,implausible_power",
+      "used,12.50,",
+      "used,12.50,",
+      "excluded,,implausible_power",
+      "excluded,,missing_value",
+    ])
+  })
+}
