@@ -2,7 +2,7 @@
 import json { Json }
 import ./air { Density }
 import ./curve { Curve, highest_speed, lowest_speed }
-import ./units { Share, Speed, Temperature }
+import ./units { Kilowatts, Share, Speed, Temperature }
 import ./wakes { Reach, Turbine }
 
 pub data Contract {
@@ -36,6 +36,7 @@ pub data Rules {
   icing_max_temperature: Temperature = 2,
   icing_min_humidity: Share = 80,
   reference_air_density: Density? = none,  // Without it, wind speeds are taken as they are.
+  power_error_codes: List<Kilowatts> = [-999, -99, 9999],  // What's logged for a failed meter.
 } where required_from <= required_to, "required_from is above required_to"
 
 pub type Width = Speed where it > 0

@@ -28,6 +28,7 @@ test "a contract is read, with defaults for the rules that it leaves out" {
     wake_reach_diameters: 20,
     icing_max_temperature: 2,
     icing_min_humidity: 80,
+    power_error_codes: [-999, -99, 9999],
   }
 }
 
@@ -35,7 +36,7 @@ test "each rule that's given replaces its default" {
   given = """
     12, "group_width": 0.25, "min_readings_per_group": 7, "min_total_hours": 500,
     "wake_reach_diameters": 45, "icing_max_temperature": -1.5, "icing_min_humidity": 92.25,
-    "reference_air_density": 1.1}
+    "reference_air_density": 1.1, "power_error_codes": [8888.888, -999999]}
     """
   expect Contract.from_json(source.replace("12}", given)).rules == Rules {
     guaranteed_percent: 97.5,
@@ -48,7 +49,13 @@ test "each rule that's given replaces its default" {
     icing_max_temperature: -1.5,
     icing_min_humidity: 92.25,
     reference_air_density: 1.1,
+    power_error_codes: [8888.888, -999_999],
   }
+}
+
+test "an empty list of error codes doesn't bring back the default" {
+  contract = Contract.from_json(source.replace("12}", `12, "power_error_codes": []}`))
+  expect contract.rules.power_error_codes.is_empty()
 }
 
 test "any contract reads back as it was written" (contract: Contract) {
@@ -74,6 +81,7 @@ test "a misspelled rule is refused" {
 test "a number that's too fine is refused, and isn't rounded" {
   expect refusal("97.5", "97.499").contains("rules.guaranteed_percent")
   expect refusal("2000.5", "2000.0005").contains("power_curve[1].power")
+  expect refusal("12}", `12, "power_error_codes": [0.0005]}`).contains("rules.power_error_codes[0]")
 }
 
 test "neighbors can't be lost by leaving out their list, or by giving two" {

@@ -94,7 +94,15 @@ fn draw_rules(edit rng: Rng, curve: Curve) -> Rules {
     icing_max_temperature: Celsius.units(rng.between(-10_0, 10_0)),
     icing_min_humidity: Percent.units(rng.between(0, 100_00)),
     reference_air_density: if rng.chance(0.5) { 0.5 + 1.5 * rng.float() } else { none },
+    power_error_codes: List.filled_by(rng.below(4), _ => draw_error_code(edit rng, curve)),
   }
+}
+
+// Most could pass for the turbine's power, and some are beyond any turbine's.
+fn draw_error_code(edit rng: Rng, curve: Curve) -> Kilowatts {
+  point = rng.choice(curve) else panic("a curve has points")
+  most = if rng.chance(0.8) { point.power.units } else { 999_999_999 }
+  Kilowatts.units(rng.between(-most / 10, most))
 }
 
 fn draw_reading(edit rng: Rng, contract: Contract, number: Int) -> Reading {
@@ -130,7 +138,8 @@ fn draw_reading(edit rng: Rng, contract: Contract, number: Int) -> Reading {
   reading
 }
 
-// Most are on one side or the other of the guarantee, and a few at the limits of what's plausible.
+// Most are on one side or the other of the guarantee. A few are at the limits of what's plausible,
+// or within a watt of an error code.
 fn draw_power(edit rng: Rng, contract: Contract, speed: Speed) -> Power? {
   curve = contract.power_curve
   if rng.chance(0.04) {
@@ -138,6 +147,10 @@ fn draw_power(edit rng: Rng, contract: Contract, speed: Speed) -> Power? {
       else panic("a curve has points")
     limit = point.power.units * (if rng.chance(0.5) { -5 } else { 150 }) / 100
     return Power.of(Kilowatts.units(limit + rng.between(-1, 1)))
+  }
+
+  if rng.chance(0.04) and rng.choice(contract.rules.power_error_codes) is some(code) {
+    return Power.of((try Power.of(code)) + Kilowatts.units(rng.between(-1, 1)))
   }
 
   promised = promised_at(curve, speed) else 0

@@ -44,6 +44,11 @@ pub fn assess(contract: Contract, readings: [Reading]) -> Assessment {
     }
   }
 
+  // A listed error code never counts as power, for or against the turbine.
+  claim every i in 0..readings.size {
+    if result.fates[i] is :used(sample) { not rules.power_error_codes.has(sample.power) }
+  }
+
   // An exclusion gives the first reason that's true of the reading.
   claim every i in 0..readings.size {
     if result.fates[i] is :excluded(reason) {

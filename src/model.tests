@@ -86,6 +86,10 @@ fn fate(contract: Contract, readings: [Reading], i: Int) -> Fate {
   var peak = 0
   for point in contract.power_curve { peak = max(peak, point.power.units) }
   if not (-5 * peak <= 100 * power.units <= 150 * peak) { return :excluded(:implausible_power) }
+  if rules.power_error_codes.any(code => code.units == power.units) {
+    return :excluded(:implausible_power)
+  }
+
   (first, last) = ends(contract.power_curve)
   if not (first <= speed.units <= last) { return :excluded(:beyond_curve) }
   promised = Kilowatts.units(promise(contract.power_curve, speed.units))
