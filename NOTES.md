@@ -3,10 +3,6 @@
 ## Open questions
 SPEC.md is a brief, so these were decided here. The owner should check them against the contract.
 
-- **Which codes does the logger write for a failed meter?** One that's from -5% to 150% of the curve's
-  highest point is taken for real power, with no warning. On an 8 MW turbine, 9999 in 3% of the rows
-  turns a miss at 94.0% into a pass at 98.1%. On a 3 MW one, -99 in 1% turns 97.5% into a miss. For now
-  the operator has to blank such cells. The contract could list the codes instead.
 - **Should humidity enter the air's density?** The air is treated as dry, which is against the maker:
   a simulated turbine that gives 97.1% in moist air scores 96.92%, and misses a 97% guarantee. Allowing
   for it would need a rule for readings that have no humidity.
@@ -37,6 +33,7 @@ SPEC.md is a brief, so these were decided here. The owner should check them agai
 6. A turbine that delivers the guaranteed share in every usable period is never failed, and one that
    falls short of it in every usable period is never passed. See the open question on rounding.
 7. A pass or a failure follows from the energy that's reported, and that energy from the groups.
+8. A listed error code never counts as power, for or against the turbine.
 
 ## Other rules
 - Identical rows for one period are used once. If a period's rows differ, all of them are excluded.
@@ -47,6 +44,9 @@ SPEC.md is a brief, so these were decided here. The owner should check them agai
   for thousands, as in 1 300. A row of blank cells is skipped, whatever its length.
 - It's also refused if stray quotes have made one cell of several rows. A note may have several lines.
 - Power below -5% or above 150% of the curve's highest point is excluded as a meter's fault.
+- So is power that's one of the contract's error codes, once it's rounded to a watt. Both are given as
+  `implausible_power`. But power beyond ±100,000 kW is impossible, so it's `missing_value`, listed or
+  not. A code beyond ±9 × 10¹⁵ kW needn't be listed, and is too large for a contract to hold.
 - Wind below the curve's first point or above its last is excluded. Between points the promise is linear.
 - Readings are rounded to 0.01 m/s, a watt, 0.1 degree, 0.1 °C, 0.01% humidity and 0.1 hPa. A contract
   with finer numbers than these, or with an unknown field, is refused.

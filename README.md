@@ -38,6 +38,10 @@ map such as UTM, speeds in m/s and power in kW. `annual_wind` is the site's Weib
 | `wake_reach_diameters` | 20 | A neighbor that's more of its rotor diameters away is ignored |
 | `icing_max_temperature`, `icing_min_humidity` | 2, 80 | Air this cold (°C) and humid (%) counts as icing |
 | `reference_air_density` | none | In kg/m³. If it's given, wind speeds are corrected to it |
+| `power_error_codes` | `[-999, -99, 9999]` | What the logger writes for a failed meter, in kW with up to three decimals |
+
+A contract's list of error codes replaces the default, and may be empty. A code that isn't listed can
+still pass for power, if it's from -5% to 150% of the curve's highest point.
 
 ### The readings
 A CSV in UTF-8 with these columns, in any order, with or without capitals. Other columns are ignored.
@@ -68,15 +72,17 @@ pub fn describe(contract_json: Str, readings_csv: Str) -> Text {
 ## What's proved
 These hold for every contract and list of readings for which `assess` returns. The claims are in
 [src/guarantee.stet](src/guarantee.stet), and on the functions that they name. They take the
-readings as true: an unmarked slowdown, a wrong unit or an error code that looks like real power can
-still give the wrong verdict.
+readings as true: an unmarked slowdown, a wrong unit or an error code that isn't listed can still
+give the wrong verdict.
 
 - Every reading is either excluded, with the first reason that's true of it, or counted in exactly one
   group: the one for its wind speed. No period is used twice.
 - A period is never used if any of its rows says that it was an ordered slowdown.
+- A listed error code never counts as power, for or against the turbine.
 - A reading is used exactly when the turbine was running, outside icing weather and every wake sector,
   the values that it needs are there, its wind is within the curve, its power is from -5% to 150% of
-  the curve's highest point, and it neither repeats an earlier reading nor contradicts another.
+  the curve's highest point and isn't a listed code, and it neither repeats an earlier reading nor
+  contradicts another.
 - Every neighbor within the contract's reach has a wake sector, and there are no other sectors.
   Where a sector's edges lie is only tested.
 - A used reading keeps its own power, and is compared with the line between the curve's two points

@@ -67,6 +67,7 @@ pub spec fn is_usable(contract: Contract, sectors: [Sector], reading: Reading) -
   is_undisturbed(contract.rules, sectors, reading)
     and reading.power is some(power)
     and is_within_limits(contract.power_curve, power)
+    and not contract.rules.power_error_codes.has(power)
     and judged_speed(contract.rules, reading) is some(speed)
     and promised_at(contract.power_curve, speed) is not none
 }
@@ -124,8 +125,8 @@ spec fn has_fault(contract: Contract, sectors: [Sector], reading: Reading, reaso
       and (reading.humidity else 100) >= rules.icing_min_humidity
     :wake => reading.wind_direction is some(direction)
       and any sector in sectors { sector.covers(direction) }
-    :implausible_power =>
-      reading.power is some(power) and not is_within_limits(contract.power_curve, power)
+    :implausible_power => reading.power is some(power)
+      and (rules.power_error_codes.has(power) or not is_within_limits(contract.power_curve, power))
     :beyond_curve => speed is some(wind) and promised_at(contract.power_curve, wind) is none
   }
 }
@@ -174,6 +175,7 @@ fn screen_one(contract: Contract, sectors: [Sector], reading: Reading) -> Fate {
   temperature = reading.temperature else return :excluded(:missing_value)
   if may_ice(contract.rules, temperature, reading.humidity) { return :excluded(:icing_weather) }
   if sectors.any(sector => sector.covers(direction)) { return :excluded(:wake) }
+  if contract.rules.power_error_codes.has(power) { return :excluded(:implausible_power) }
   if not is_plausible(contract.power_curve, power) { return :excluded(:implausible_power) }
   promised = promised_at(contract.power_curve, wind_speed) else return :excluded(:beyond_curve)
   :used(Sample { wind_speed, power, promised })
@@ -194,9 +196,8 @@ fn may_ice(rules: Rules, temperature: Temperature, humidity: Share?) -> Bool {
   temperature <= rules.icing_max_temperature and not is_dry
 }
 
-// Loggers write codes such as -999 and 9999 for a failed meter, and one would swamp its group's
-// mean. No working turbine draws a twentieth of its rated power, or gives half as much again. A
-// code that's within those limits gets through, which is an open question in NOTES.md.
+// A failed meter's value would swamp its group's mean, even if the contract doesn't list it. No
+// working turbine draws a twentieth of its rated power, or gives half as much again.
 fn is_plausible(curve: Curve, power: Power) -> Bool {
   claim result == is_within_limits(curve, power)
 
