@@ -267,3 +267,26 @@ test "a contract's error codes replace the usual ones" with scenarios {
     ])
   })
 }
+
+fn small_turbine(more_rules: Str = "") -> Text {
+  lone_turbine([(9, 2000), (11, 3000)], `"required_from": 10, "required_to": 10` + more_rules)
+}
+
+test "humidity that's written from 0 to 1 doesn't let icing through" with scenarios {
+  rows = sheet(",humidity", [
+    "running,10,270,2400,-3,0.95",
+    "running,10,270,2400,2,1",
+    "running,10,270,2400,-3,0",
+    "running,10,270,2400,-3,1.01",
+    "running,10,270,2400,2.1,0.95",
+  ])
+  with_tool(() => {
+    expect run_on(small_turbine(), rows, "--output audit") == audit([
+      "excluded,,icing_weather",
+      "excluded,,icing_weather",
+      "excluded,,icing_weather",
+      "used,10.00,",
+      "used,10.00,",
+    ])
+  })
+}
