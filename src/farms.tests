@@ -132,6 +132,7 @@ fn draw_reading(edit rng: Rng, contract: Contract, number: Int) -> Reading {
     4 => reading.temperature = none
     5 | 6 => reading.humidity = none
     7 => reading.pressure = none
+    8 | 9 => reading.humidity = Percent.units(near(edit rng, 1_00, 0, 1_00))
     else => {}
   }
 

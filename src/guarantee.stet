@@ -49,6 +49,15 @@ pub fn assess(contract: Contract, readings: [Reading]) -> Assessment {
     if result.fates[i] is :used(sample) { not rules.power_error_codes.has(sample.power) }
   }
 
+  // Cold air is used only if its recorded humidity is above 1% and below the icing limit.
+  claim every i in 0..readings.size {
+    if result.fates[i] is :used(_)
+        and readings[i].temperature is some(temperature)
+        and temperature <= rules.icing_max_temperature {
+      readings[i].humidity is some(humidity) and 1 < humidity < rules.icing_min_humidity
+    }
+  }
+
   // An exclusion gives the first reason that's true of the reading.
   claim every i in 0..readings.size {
     if result.fates[i] is :excluded(reason) {

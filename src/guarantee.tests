@@ -1,5 +1,6 @@
 import ./contract { Rules }
 import ./curve { Point }
+import ./farms { farm }
 import ./fixtures { clean_reading, small_contract, small_rules }
 import ./readings { Status }
 import ./units { Degrees, Kilowatts, Meters, MetersPerSecond, Power, Speed }
@@ -184,4 +185,18 @@ test "the data that's asked for gives a verdict, and no less does" (draws: List<
   if more.size > 0 {
     expect assess(contract, readings + more[1..]).verdict == :inconclusive
   }
+}
+
+test "humidity from 0 to 1 gives the same assessment as none at all" (seed: u64) {
+  case = farm(seed)
+  var as_fractions = List<Reading>(), without = List<Reading>()
+  for reading in case.readings {
+    // Rows that differ only in their humidity would conflict in one list, and not in the other.
+    if without.any(earlier => earlier.start == reading.start) { continue }
+    fraction = (reading.humidity else 100).div(100, :half_even)
+    as_fractions.push(Reading { ..reading, humidity: fraction })
+    without.push(Reading { ..reading, humidity: none })
+  }
+
+  expect assess(case.contract, as_fractions) == assess(case.contract, without)
 }

@@ -9,7 +9,7 @@ import ./groups { Group }
 import ./guarantee { assess }
 import ./readings { Reading }
 import ./screening { Fate, Reason, Sample }
-import ./units { Direction, Hours, KilowattHours, Kilowatts, MetersPerSecond, Speed }
+import ./units { Direction, Hours, KilowattHours, Kilowatts, MetersPerSecond, Share, Speed }
 import ./verdict { Verdict }
 import ./wakes { Turbine }
 
@@ -77,7 +77,7 @@ fn fate(contract: Contract, readings: [Reading], i: Int) -> Fate {
   )
   (some(_), some(speed), some(direction), some(power), some(temperature)) =
     values else return :excluded(:missing_value)
-  is_humid = (reading.humidity else 100) >= rules.icing_min_humidity
+  is_humid = (humidity_of(reading) else 100) >= rules.icing_min_humidity
   if temperature <= rules.icing_max_temperature and is_humid { return :excluded(:icing_weather) }
   if contract.neighbors.any(neighbor => is_upwind(contract, neighbor, direction)) {
     return :excluded(:wake)
@@ -94,6 +94,10 @@ fn fate(contract: Contract, readings: [Reading], i: Int) -> Fate {
   if not (first <= speed.units <= last) { return :excluded(:beyond_curve) }
   promised = Kilowatts.units(promise(contract.power_curve, speed.units))
   :used(Sample { wind_speed: speed, power, promised })
+}
+
+fn humidity_of(reading: Reading) -> Share? {
+  if (try reading.humidity).units <= 1_00 { none } else { reading.humidity }
 }
 
 fn corrected_speed(contract: Contract, reading: Reading) -> Speed? {
