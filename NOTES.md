@@ -7,8 +7,8 @@ SPEC.md is a brief, so these were decided here. The owner should check them agai
   a simulated turbine that gives 97.1% in moist air scores 96.92%, and misses a 97% guarantee. Allowing
   for it would need a rule for readings that have no humidity.
 - **Should a file that looks mistaken be refused?** Units are taken on trust. Power in MW gives a miss
-  at 0.09%, and humidity from 0 to 1 lets icing through, which turned 97.5% into a miss. With a
-  reference density and no `pressure` column, every reading is excluded and more hours are asked for.
+  at 0.09%. With a reference density and no `pressure` column, every reading is excluded and more
+  hours are asked for.
 - **Should there be a verdict if nothing is promised?** If the curve is zero in every group that's
   compared, a turbine that gives nothing has met it. Such a contract could be refused instead.
 - **Which wins, rule 6 or the rounding in the maker's favor?** They disagree for a turbine that's short
@@ -34,11 +34,14 @@ SPEC.md is a brief, so these were decided here. The owner should check them agai
    falls short of it in every usable period is never passed. See the open question on rounding.
 7. A pass or a failure follows from the energy that's reported, and that energy from the groups.
 8. A listed error code never counts as power, for or against the turbine.
+9. Cold air is used only if its recorded humidity is above 1% and below the contract's icing limit.
 
 ## Other rules
 - Identical rows for one period are used once. If a period's rows differ, all of them are excluded.
 - A reading is excluded if its status, wind, power or temperature is blank, not a number or impossible.
   So is one with no pressure, when the contract has a reference density.
+- A humidity of 1% or less counts as not recorded, in a file or from a program. Two rows for one period
+  that differ only in such a humidity still contradict each other.
 - The whole file is refused, with the line, for a time that's unreadable or off the ten-minute marks, an
   unknown status, a row of the wrong length, or a number with the other decimal mark or with any mark
   for thousands, as in 1 300. A row of blank cells is skipped, whatever its length.

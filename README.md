@@ -53,7 +53,7 @@ Semicolons with decimal commas work too.
 | `status` | `running`, `slowdown` (ordered), `iced` or `stopped` |
 | `wind_speed`, `power`, `temperature` | Means in m/s, kW and °C |
 | `wind_direction` | Where the wind comes from, in degrees clockwise from the map's north |
-| `humidity` | In %. It's optional, but cold air without it counts as icing |
+| `humidity` | In %. It's optional, and 1 or less counts as not recorded. Cold air without it counts as icing |
 | `pressure` | In hPa at hub height. It's needed only with `reference_air_density` |
 
 ### As a library
@@ -79,6 +79,7 @@ give the wrong verdict.
   group: the one for its wind speed. No period is used twice.
 - A period is never used if any of its rows says that it was an ordered slowdown.
 - A listed error code never counts as power, for or against the turbine.
+- Cold air is used only if its recorded humidity is above 1% and below the contract's icing limit.
 - A reading is used exactly when the turbine was running, outside icing weather and every wake sector,
   the values that it needs are there, its wind is within the curve, its power is from -5% to 150% of
   the curve's highest point and isn't a listed code, and it neither repeats an earlier reading nor

@@ -79,7 +79,7 @@ pub spec fn is_undisturbed(rules: Rules, sectors: [Sector], reading: Reading) ->
     and every sector in sectors { not sector.covers(direction) }
     and reading.temperature is some(temperature)
     and (temperature > rules.icing_max_temperature
-      or (reading.humidity is some(humidity) and humidity < rules.icing_min_humidity))
+      or (reading.humidity is some(humidity) and 1 < humidity < rules.icing_min_humidity))
 }
 
 // The reason is true of the reading at `i`, and none that comes before it in the table is.
@@ -122,7 +122,7 @@ spec fn has_fault(contract: Contract, sectors: [Sector], reading: Reading, reaso
       or reading.temperature is none
     :icing_weather => reading.temperature is some(temperature)
       and temperature <= rules.icing_max_temperature
-      and (reading.humidity else 100) >= rules.icing_min_humidity
+      and (recorded_humidity(reading) else 100) >= rules.icing_min_humidity
     :wake => reading.wind_direction is some(direction)
       and any sector in sectors { sector.covers(direction) }
     :implausible_power => reading.power is some(power)
@@ -173,7 +173,8 @@ fn screen_one(contract: Contract, sectors: [Sector], reading: Reading) -> Fate {
   direction = reading.wind_direction else return :excluded(:missing_value)
   power = reading.power else return :excluded(:missing_value)
   temperature = reading.temperature else return :excluded(:missing_value)
-  if may_ice(contract.rules, temperature, reading.humidity) { return :excluded(:icing_weather) }
+  humidity = recorded_humidity(reading)
+  if may_ice(contract.rules, temperature, humidity) { return :excluded(:icing_weather) }
   if sectors.any(sector => sector.covers(direction)) { return :excluded(:wake) }
   if contract.rules.power_error_codes.has(power) { return :excluded(:implausible_power) }
   if not is_plausible(contract.power_curve, power) { return :excluded(:implausible_power) }
@@ -188,6 +189,14 @@ fn comparable_speed(rules: Rules, reading: Reading) -> Speed? {
   reference = rules.reference_air_density else return reading.wind_speed
   density = air.density(try reading.temperature, try reading.pressure)
   air.equivalent_speed(try reading.wind_speed, density, reference)
+}
+
+// A humidity of 1% or less counts as not recorded, since it's likely on a scale from 0 to 1.
+fn recorded_humidity(reading: Reading) -> Share? {
+  claim (result is none) == ((reading.humidity else 0) <= 1)
+  claim result is none or result == reading.humidity
+
+  if reading.humidity is some(percent) and percent > 1 { percent } else { none }
 }
 
 // Cold air counts as icing unless it's known to have been dry.
