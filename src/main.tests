@@ -290,3 +290,18 @@ test "humidity that's written from 0 to 1 doesn't let icing through" with scenar
     ])
   })
 }
+
+test "moist air is thinner than dry air, so less is promised in it" with scenarios {
+  contract = small_turbine(`, "group_width": 0.01, "reference_air_density": 1.225`)
+  rows = sheet(",humidity,pressure", [
+    "running,10,270,2400,30,100,1013.2",
+    "running,10,270,2400,30,50,1013.2",
+    "running,10,270,2400,30,,1013.2",
+    "running,10,270,2400,30,1,1013.2",
+    "running,10,270,2400,30,100,",
+  ])
+  with_tool(() => {
+    expect run_on(contract, rows, "--output audit")
+      == audit(["used,9.78,", "used,9.81,", "used,9.83,", "used,9.83,", "excluded,,missing_value"])
+  })
+}
