@@ -22,6 +22,12 @@ def promised(speed):
     return 0
 
 
+def air_density(temperature, humidity, pressure):
+    """The vapor's pressure is by Magnus's formula, which isn't the one that the library uses."""
+    vapor = humidity / 100 * 611.2 * math.exp(17.62 * temperature / (243.12 + temperature))
+    return ((pressure * 100 - vapor) / 287.05 + vapor / 461.5) / (temperature + 273.15)
+
+
 def row(start, share, rng):
     winter = math.cos(start.timetuple().tm_yday / 365 * math.tau)
     speed = rng.weibullvariate(9.2, 2.2)
@@ -29,7 +35,7 @@ def row(start, share, rng):
     temperature = rng.gauss(9 - 7 * winter, 3)
     humidity = rng.uniform(60, 100)
     pressure = rng.gauss(1005, 8)
-    density = pressure * 100 / (287.05 * (temperature + 273.15))
+    density = air_density(temperature, humidity, pressure)
     power = promised(speed * (density / 1.225) ** (1 / 3)) * share * rng.gauss(1, 0.02)
 
     # Any of these losses would fail a sound turbine, if it were counted.

@@ -103,7 +103,11 @@ fn humidity_of(reading: Reading) -> Share? {
 fn corrected_speed(contract: Contract, reading: Reading) -> Speed? {
   speed = try reading.wind_speed
   reference = contract.rules.reference_air_density else return speed
-  density = F64(try reading.pressure) / 2.8705 / (F64(try reading.temperature) + 273.15)
+  kelvin = F64(try reading.temperature) + 273.15
+  vapor = F64(humidity_of(reading) else 0) / 100.0 * 0.0000205 * (0.0631846 * kelvin).exp()
+
+  // The dry air and the vapor each weigh what their part of the pressure gives.
+  density = ((F64(try reading.pressure) * 100.0 - vapor) / 287.05 + vapor / 461.5) / kelvin
   hundredths = F64(speed.units) * (density / reference).pow(1.0 / 3.0)
   Speed.of(MetersPerSecond.units(rounded(hundredths)))
 }

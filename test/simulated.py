@@ -32,6 +32,7 @@ def check(days, share, verdict):
 
 
 check(7, 0.5, "inconclusive")
+check(365, 0.971, "met")
 check(365, 0.975, "met")
 
 # Ten years, which is longer than any warranty test, is over half a million readings.
