@@ -3,9 +3,6 @@
 ## Open questions
 SPEC.md is a brief, so these were decided here. The owner should check them against the contract.
 
-- **Should humidity enter the air's density?** The air is treated as dry, which is against the maker:
-  a simulated turbine that gives 97.1% in moist air scores 96.92%, and misses a 97% guarantee. Allowing
-  for it would need a rule for readings that have no humidity.
 - **Should a file that looks mistaken be refused?** Units are taken on trust. Power in MW gives a miss
   at 0.09%. With a reference density and no `pressure` column, every reading is excluded and more
   hours are asked for.
@@ -66,5 +63,7 @@ SPEC.md is a brief, so these were decided here. The owner should check them agai
 - A group that isn't required and has too few readings is left out of both sides of the comparison.
   Its readings still count as used, and toward the total hours.
 - The hours still needed are usable hours at the right wind speeds. Collecting them takes longer.
+- Air's density is (B / 287.05 - H × 0.0000205 × exp(0.0631846 × T) × (1 / 287.05 - 1 / 461.5)) / T in
+  kg/m³, where B is in Pa, T in kelvin and H is the humidity from 0 to 1. With none recorded, H is 0.
 - The density correction is for a turbine with pitch control. The corrected speed is rounded to the
   nearest 0.01 m/s, and it's the one that's grouped and asked for.

@@ -53,7 +53,7 @@ Semicolons with decimal commas work too.
 | `status` | `running`, `slowdown` (ordered), `iced` or `stopped` |
 | `wind_speed`, `power`, `temperature` | Means in m/s, kW and °C |
 | `wind_direction` | Where the wind comes from, in degrees clockwise from the map's north |
-| `humidity` | In %. It's optional, and 1 or less counts as not recorded. Cold air without it counts as icing |
+| `humidity` | In %. It's optional, and 1 or less counts as not recorded. Without it, cold air counts as icing, and the density is that of dry air |
 | `pressure` | In hPa at hub height. It's needed only with `reference_air_density` |
 
 ### As a library
@@ -88,8 +88,8 @@ give the wrong verdict.
   Where a sector's edges lie is only tested.
 - A used reading keeps its own power, and is compared with the line between the curve's two points
   around its wind speed, rounded down to a watt. If the contract has a reference density, that speed is
-  corrected to it from the reading's own temperature and pressure. The formulas for density and
-  correction are only tested.
+  corrected to it from the reading's own temperature, pressure and recorded humidity. The formulas for
+  density and correction are only tested.
 - The measured and promised energies are each group's rounded mean times its hours in a year, added up
   over the groups that have enough readings. The other groups are taken at their promise, and aren't
   compared. Working out a group's hours from the site's wind is only tested.

@@ -143,7 +143,8 @@ spec fn judged_speed(rules: Rules, reading: Reading) -> Speed? {
   match (rules.reference_air_density, reading.wind_speed, reading.temperature, reading.pressure) {
     (none, speed, _, _) => speed
     (some(reference), some(speed), some(temperature), some(pressure)) => {
-      air.equivalent_speed(speed, air.density(temperature, pressure), reference)
+      density = air.density(temperature, pressure, recorded_humidity(reading))
+      air.equivalent_speed(speed, density, reference)
     }
     else => none
   }
@@ -187,7 +188,7 @@ fn comparable_speed(rules: Rules, reading: Reading) -> Speed? {
   claim result == judged_speed(rules, reading)
 
   reference = rules.reference_air_density else return reading.wind_speed
-  density = air.density(try reading.temperature, try reading.pressure)
+  density = air.density(try reading.temperature, try reading.pressure, recorded_humidity(reading))
   air.equivalent_speed(try reading.wind_speed, density, reference)
 }
 

@@ -72,10 +72,10 @@ test "a period isn't used if another row says that it was slowed down" {
     == [:excluded(:conflicting), :excluded(:conflicting)]
 }
 
-// At 30 °C and 990 hPa the density is 1.138, so 8 m/s carries what 7.81 m/s does at 1.225.
+// At 30 °C and 990 hPa dry air's density is 1.138, so 8 m/s carries what 7.81 m/s does at 1.225.
 test "with a reference density, the promise is for the corrected speed" {
   contract = small_contract(Rules { ..small_rules, reference_air_density: 1.225 })
-  warm = Reading { ..clean, temperature: 30, pressure: 990 }
+  warm = Reading { ..clean, temperature: 30, humidity: none, pressure: 990 }
   corrected = Sample { wind_speed: 7.81, power: 900, promised: 962 }
   expect screen(contract, [], [warm]) == [:used(corrected)]
   expect screen(contract, [], [Reading { ..warm, pressure: none }]) == [:excluded(:missing_value)]
@@ -86,6 +86,6 @@ test "with a reference density, the promise is for the corrected speed" {
 test "the correction is to the contract's density, however thin or dense" {
   (reference, corrected): (F64, Speed) = each((0.5, 10.52), (1.0, 8.35), (1.3, 7.65), (2.0, 6.63))
   contract = small_contract(Rules { ..small_rules, reference_air_density: reference })
-  warm = Reading { ..clean, temperature: 30, pressure: 990 }
+  warm = Reading { ..clean, temperature: 30, humidity: none, pressure: 990 }
   expect screen(contract, [], [warm]) is [:used(sample)] and sample.wind_speed == corrected
 }
