@@ -305,3 +305,11 @@ test "moist air is thinner than dry air, so less is promised in it" with scenari
       == audit(["used,9.78,", "used,9.81,", "used,9.83,", "used,9.83,", "excluded,,missing_value"])
   })
 }
+
+test "with a reference density, a file with no pressure column is refused" with scenarios {
+  contract = small_turbine(`, "reference_air_density": 1.225`)
+  with_tool(() => {
+    expect run_on(contract, sheet("", ["running,10,270,2400,10"]))
+      == refused("readings: there's no column called pressure")
+  })
+}
