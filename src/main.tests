@@ -313,3 +313,27 @@ test "with a reference density, a file with no pressure column is refused" with 
       == refused("readings: there's no column called pressure")
   })
 }
+
+test "a file is refused for lacking a column exactly if no reading could be used" with scenarios {
+  contract = small_turbine(each("", `, "reference_air_density": 1.225`))
+  lines = sheet(",humidity,pressure", ["running,10,270,2400,15,50,1013.2"])
+    .lines()
+    .map(line => { line.split(',').map(cell => Text(cell)) })
+
+  column = each(0..8)
+  var names = copy lines[0], cells = copy lines[1]
+  cells[column] = ""
+  with_tool(() => {
+    with_gap = run_on(contract, "{names.join(",")}\n{cells.join(",")}\n", "--output audit")
+    name = names.remove(column)
+    _ = cells.remove(column)
+    header_only = run_on(contract, "{names.join(",")}\n", "--output audit")
+    without = run_on(contract, "{names.join(",")}\n{cells.join(",")}\n", "--output audit")
+    if with_gap == audit(["used,10.00,"]) {
+      expect (without, header_only) == (with_gap, audit([]))
+    } else {
+      expect without == refused("readings: there's no column called {name}")
+      expect header_only == without
+    }
+  })
+}
