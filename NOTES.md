@@ -4,8 +4,7 @@
 SPEC.md is a brief, so these were decided here. The owner should check them against the contract.
 
 - **Should a file that looks mistaken be refused?** Units are taken on trust. Power in MW gives a miss
-  at 0.09%. With a reference density and no `pressure` column, every reading is excluded and more
-  hours are asked for.
+  at 0.09%.
 - **Should there be a verdict if nothing is promised?** If the curve is zero in every group that's
   compared, a turbine that gives nothing has met it. Such a contract could be refused instead.
 - **Which wins, rule 6 or the rounding in the maker's favor?** They disagree for a turbine that's short
@@ -36,7 +35,8 @@ SPEC.md is a brief, so these were decided here. The owner should check them agai
 ## Other rules
 - Identical rows for one period are used once. If a period's rows differ, all of them are excluded.
 - A reading is excluded if its status, wind, power or temperature is blank, not a number or impossible.
-  So is one with no pressure, when the contract has a reference density.
+  So is one with no pressure, when the contract has a reference density. But a file with no `pressure`
+  column is then refused, even if it has no rows.
 - A humidity of 1% or less counts as not recorded, in a file or from a program. Two rows for one period
   that differ only in such a humidity still contradict each other.
 - The whole file is refused, with the line, for a time that's unreadable or off the ten-minute marks, an

@@ -54,17 +54,19 @@ Semicolons with decimal commas work too.
 | `wind_speed`, `power`, `temperature` | Means in m/s, kW and °C |
 | `wind_direction` | Where the wind comes from, in degrees clockwise from the map's north |
 | `humidity` | In %. It's optional, and 1 or less counts as not recorded. Without it, cold air counts as icing, and the density is that of dry air |
-| `pressure` | In hPa at hub height. It's needed only with `reference_air_density` |
+| `pressure` | In hPa at hub height. With `reference_air_density`, a file without this column is refused |
 
 ### As a library
 In your own Stet project, run `stet add DIR farm/turbine`, where DIR is this folder. The library
-touches no files, and [turbine.stet](turbine.stet) lists all that it offers.
+touches no files, and [turbine.stet](turbine.stet) lists all that it offers. Give `readings_from_csv`
+the contract, or it can't refuse a file that lacks a `pressure` column that the contract needs.
 
 ```stet
 import farm/turbine { Contract, assess, hours_for, readings_from_csv }
 
 pub fn describe(contract_json: Str, readings_csv: Str) -> Text {
-  assessment = assess(Contract.from_json(contract_json), readings_from_csv(readings_csv))
+  contract = Contract.from_json(contract_json)
+  assessment = assess(contract, readings_from_csv(readings_csv, contract))
   "{assessment.verdict.name}, {hours_for(assessment.readings_needed)} hours needed"
 }
 ```

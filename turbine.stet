@@ -73,10 +73,11 @@ pub type Coordinate = wakes.Coordinate
 pub type Diameter = wakes.Diameter
 pub type Reach = wakes.Reach
 
-// Returns one reading for each row, in the file's order.
-pub fn readings_from_csv(text: Str) -> List<Reading>
+// Returns one reading for each row, in the file's order. Pass the contract that they're for, so
+// that a file is refused if it lacks a column that the rules need, as the command refuses it.
+pub fn readings_from_csv(text: Str, contract: Contract? = none) -> List<Reading>
     fails MissingColumn | BadRow | csv.ParseError | csv.RecordError {
-  rows.from_csv(text)
+  rows.from_csv(text, contract)
 }
 
 // The readings may be in any order.

@@ -30,7 +30,7 @@ fn run(options: Options) -> Text {
     fail BadInput { message: "contract: {e}" }
   }
 
-  all = readings.from_csv(io.read_text(options.readings.path())) catch e {
+  all = readings.from_csv(io.read_text(options.readings.path()), terms) catch e {
     fail BadInput { message: "readings: {e}" }
   }
 

@@ -1,6 +1,7 @@
 // The operator's ten-minute readings, and the CSV file that they come in.
 import csv { DecimalMark }
 import time
+import ./contract { Contract }
 import ./units {
   Celsius, Degrees, Direction, Hectopascals, Kilowatts, MetersPerSecond, Percent, Power, Pressure,
   Share, Speed, Temperature,
@@ -48,7 +49,9 @@ pub BadRow is Shown {
 // Returns one reading for each row, in the file's order. A sensor that dropped out only leaves a
 // gap in its reading. But a row whose time or status can't be understood fails the whole file,
 // since it may be the only record of a slowdown.
-pub fn from_csv(source: Str) -> List<Reading> {
+//
+// With a contract, the file also has to have the columns that its rules need.
+pub fn from_csv(source: Str, contract: Contract? = none) -> List<Reading> {
   text = with_blank_rows_emptied(source)
   separator = csv.guess_separator(text)
   mark: DecimalMark = if separator == ';' { :comma } else { :point }
@@ -56,7 +59,7 @@ pub fn from_csv(source: Str) -> List<Reading> {
   var rows = csv.named_reader(text, separator), readings = List<Reading>()
   check_quotes(rows.names, separator, rows.line)
   rows.rename_columns(column_for)
-  check_header(rows.names)
+  check_header(rows.names, contract)
   while rows.next() {
     check_quotes(rows.row, separator, rows.line)
     if rows.row.all(cell => cell.is_blank()) { continue }  // Its blank cells were in quotes.
@@ -90,11 +93,14 @@ fn column_for(heading: Str) -> Text {
   if csv.column_names<Row>().has(name) { name } else { "" }
 }
 
-// Without this, a wrong file that has no rows would pass for one with no readings.
-fn check_header(names: [Text]) {
+// Without this, a wrong file would pass for one that only needs more readings.
+fn check_header(names: [Text], contract: Contract?) {
   for column in csv.column_names<Row>() {
     if not names.has(column) and not optional_columns.has(column) { fail MissingColumn { column } }
   }
+
+  needs_pressure = contract is some(terms) and terms.rules.reference_air_density is not none
+  if needs_pressure and not names.has("pressure") { fail MissingColumn { column: "pressure" } }
 }
 
 // Two stray quotes, such as ditto marks, make one cell of all that's between them, and the rows

@@ -15,7 +15,7 @@ const readings_csv: Str = embed "readings.csv"
 
 fn main() {
   contract = Contract.from_json(contract_json)
-  readings = turbine.readings_from_csv(readings_csv)
+  readings = turbine.readings_from_csv(readings_csv, contract)
   assessment = turbine.assess(contract, readings)
   Console.print(turbine.summary_text(contract, assessment).trim_end())
   Console.print(turbine.summary_json(contract, assessment).trim_end())
@@ -56,6 +56,13 @@ test "a file's faults can be told apart" {
     problem: :bad_status,
     ..,
   }
+}
+
+test "a file with no pressure is refused for a contract with a reference density" {
+  text = readings_csv.replace("pressure", "note")
+  contract = Contract.from_json(contract_json)
+  expect turbine.readings_from_csv(text, contract) fails turbine.MissingColumn { column: "pressure" }
+  expect turbine.readings_from_csv(text).size == 7 * 144
 }
 END
 

@@ -19,7 +19,11 @@ expect_text() {
   grep -qF -- "$2" "$1" || { echo "expected '$2' in $1, but got: $(cat "$1")"; exit 1; }
 }
 
-echo 'time,status,wind_speed,wind_direction,power,temperature' > empty.csv
+echo 'time,status,wind_speed,wind_direction,power,temperature' > no_pressure.csv
+expect_exit 2 "$PROGRAM" "$example/contract.json" no_pressure.csv
+expect_text err 'no column called pressure'
+
+echo 'time,status,wind_speed,wind_direction,power,temperature,pressure' > empty.csv
 expect_exit 0 "$PROGRAM" "$example/contract.json" empty.csv
 expect_text out 'T07: inconclusive'
 expect_text out 'still needed: 180.00 hours (1080 readings)'
