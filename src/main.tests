@@ -337,3 +337,11 @@ test "a file is refused for lacking a column exactly if no reading could be used
     }
   })
 }
+
+test "a contract that promises nothing at the required speeds is refused" with scenarios {
+  contract = lone_turbine([(2, 0), (4, 0), (12, 3000)], `"required_from": 3, "required_to": 4`)
+  with_tool(() => {
+    expect run_on(contract, sheet("", ["running,3,270,0,10"]))
+      == refused("contract: the power curve promises nothing at the required wind speeds")
+  })
+}
