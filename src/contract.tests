@@ -1,3 +1,9 @@
+import random
+import ./curve { Point, promised_at }
+import ./fixtures { clean_reading }
+import ./guarantee { assess }
+import ./units { MetersPerSecond }
+
 const source = """
   \{
     "turbine": \{"name": "T1", "east": 0, "north": 0, "rotor_diameter": 100},
@@ -88,4 +94,43 @@ test "neighbors can't be lost by leaving out their list, or by giving two" {
   list = source.lines()[2]
   expect refusal(list, "") == `"neighbors": is needed`
   expect refusal(list, list + `"neighbors": [],`) == `"neighbors": appears twice`
+}
+
+// Most points are at zero, and the others so low that the line between may round down to it.
+fn draw_faint_curve(edit rng: random.Rng) -> Curve {
+  var points = List<Point>(), speed = 3_00
+  for _ in 0..rng.between(2, 6) {
+    points.push(Point {
+      wind_speed: MetersPerSecond.units(speed),
+      power: Kilowatts.units(if rng.chance(0.6) { 0 } else { rng.between(1, 5) }),
+    })
+
+    speed += rng.between(1, 5)
+  }
+
+  points
+}
+
+test "a contract is accepted exactly if it can fail a turbine that gives nothing" (seed: u64) {
+  var rng = random.new(seed)
+  curve = draw_faint_curve(edit rng)
+  from = rng.between(lowest_speed(curve).units, highest_speed(curve).units)
+  to = rng.between(from, highest_speed(curve).units)
+  speeds = List.filled_by(to - from + 1, i => MetersPerSecond.units(from + i))
+  points = curve.map(point => "\{\"wind_speed\": {point.wind_speed}, \"power\": {point.power}}")
+  rules = """
+    "required_from": {speeds[0]}, "required_to": {speeds[to - from]},
+    "group_width": 0.01, "min_readings_per_group": 1, "min_total_hours": 0
+    """
+  text = source
+    .replace(source.lines()[3], "\"power_curve\": [{points.join(", ")}],")
+    .replace(`"required_from": 4, "required_to": 12`, rules)
+  contract = Contract.from_json(text) catch e {
+    expect "{e}".contains("curve promises nothing")
+    expect speeds.all(speed => promised_at(curve, speed) == 0)
+    return
+  }
+
+  readings = List.filled_by(speeds.size, i => clean_reading(i, speeds[i], 0))
+  expect assess(contract, readings).verdict == :missed
 }
