@@ -5,8 +5,6 @@ SPEC.md is a brief, so these were decided here. The owner should check them agai
 
 - **Should a file that looks mistaken be refused?** Units are taken on trust. Power in MW gives a miss
   at 0.09%.
-- **Should there be a verdict if nothing is promised?** If the curve is zero in every group that's
-  compared, a turbine that gives nothing has met it. Such a contract could be refused instead.
 - **Which wins, rule 6 or the rounding in the maker's favor?** They disagree for a turbine that's short
   in every usable period, but in some by less than two watts. Today the rounding wins, so such a
   turbine can pass: 600.099 and 600.100 kW meet a 100% guarantee of 600.100 and 600.101. That keeps
@@ -47,6 +45,7 @@ SPEC.md is a brief, so these were decided here. The owner should check them agai
 - So is power that's one of the contract's error codes, once it's rounded to a watt. Both are given as
   `implausible_power`. But power beyond ±100,000 kW is impossible, so it's `missing_value`, listed or
   not. A code beyond ±9 × 10¹⁵ kW needn't be listed, and is too large for a contract to hold.
+- A contract is refused if its promise, rounded down to a watt, is zero at every required wind speed.
 - Wind below the curve's first point or above its last is excluded. Between points the promise is linear.
 - Readings are rounded to 0.01 m/s, a watt, 0.1 degree, 0.1 °C, 0.01% humidity and 0.1 hPa. A contract
   with finer numbers than these, or with an unknown field, is refused.

@@ -27,6 +27,7 @@ it went to a pipe that was closed).
 ### The contract
 See [example/contract.json](example/contract.json). Positions and diameters are in meters on a flat
 map such as UTM, speeds in m/s and power in kW. `annual_wind` is the site's Weibull distribution.
+The curve has to promise some power between `required_from` and `required_to`.
 
 | In `rules` | Default | Meaning |
 |-|-|-|

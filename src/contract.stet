@@ -1,7 +1,7 @@
 // What the two sides agreed on: the site, the promise and the rules of the test.
 import json { Json }
 import ./air { Density }
-import ./curve { Curve, highest_speed, lowest_speed }
+import ./curve { Curve, highest_speed, lowest_speed, promises_power }
 import ./units { Kilowatts, Share, Speed, Temperature }
 import ./wakes { Reach, Turbine }
 
@@ -16,7 +16,9 @@ pub data Contract {
     "a neighbor has the same position as the tested turbine",
     lowest_speed(power_curve) <= rules.required_from
       and rules.required_to <= highest_speed(power_curve),
-    "the required wind speeds have to be within the power curve"
+    "the required wind speeds have to be within the power curve",
+    promises_power(power_curve, rules.required_from, rules.required_to),
+    "the power curve promises nothing at the required wind speeds"
 
 // How wind speeds at hub height are spread over a year: the A and k of a Weibull distribution.
 pub data AnnualWind { weibull_scale: Scale, weibull_shape: Shape }

@@ -57,6 +57,13 @@ pub fn promised_at(curve: Curve, speed: Speed) -> PromisedPower? {
   interpolate(curve[above - 1], curve[above], speed)
 }
 
+// Tries each speed, since a line between two points may be rounded down to zero along part of it.
+pub fn promises_power(curve: Curve, from: Speed, to: Speed) -> Bool {
+  any hundredths in from.units..=to.units {
+    promised_at(curve, MetersPerSecond.units(hundredths)) is some(power) and power > 0
+  }
+}
+
 // The power is the two points' mean, weighed by how near the speed is to each, and rounded down.
 spec fn is_on_line(low: Point, high: Point, speed: Speed, power: Power) -> Bool {
   below = speed.units - low.wind_speed.units

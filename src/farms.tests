@@ -3,7 +3,7 @@
 import random { Rng }
 import time
 import ./contract { AnnualWind, Contract, Rules }
-import ./curve { Curve, Point, highest_speed, lowest_speed, promised_at }
+import ./curve { Curve, Point, highest_speed, lowest_speed, promised_at, promises_power }
 import ./readings { Reading, Status, period }
 import ./units {
   Celsius, Degrees, Hectopascals, Kilowatts, Meters, MetersPerSecond, Percent, Power, Share, Speed,
@@ -55,13 +55,12 @@ fn draw_contract(edit rng: Rng) -> Contract {
     weibull_shape: 0.5 + 4.0 * rng.float(),
   }
 
-  Contract {
-    turbine,
-    neighbors,
-    power_curve,
-    annual_wind,
-    rules: draw_rules(edit rng, power_curve),
+  rules = draw_rules(edit rng, power_curve)
+  if not promises_power(power_curve, rules.required_from, rules.required_to) {
+    return draw_contract(edit rng)  // That one would be refused.
   }
+
+  Contract { turbine, neighbors, power_curve, annual_wind, rules }
 }
 
 // The powers are in no order, so the highest may be anywhere.
