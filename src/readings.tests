@@ -107,6 +107,11 @@ test "a row whose time or status is unclear fails the file" {
   }
 }
 
+test "two files that are joined end to end are read as one" {
+  file = header + "2026-01-31T22:50:00Z,running,8.25,270,1500.5,-1.5,75\n"
+  expect from_csv(file + each("", "\u{feff}") + file) == [typical(), typical()]
+}
+
 fn refusal(text: Str) -> Text {
   _ = from_csv(text) catch e { return "{e}" }
   "accepted"
