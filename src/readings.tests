@@ -245,6 +245,61 @@ test "blank rows only move the line numbers" (seed: u64, is_danish: Bool) {
     == "a row has a different number of cells than the header, on line {sheet.size + 1}"
 }
 
+// Each export has its own byte order mark, blank rows, quotes and line endings.
+fn export_text(edit rng: random.Rng, sheet: [List<Text>], is_danish: Bool) -> Text {
+  is_quoted = rng.chance(0.5)
+  cells = sheet.map(row => {
+    row.map(cell => if is_quoted or cell.has('\n') { "\"{cell}\"" } else { cell })
+  })
+
+  mark = if rng.chance(0.5) { "\u{feff}" } else { "" }
+  text = mark + "\n".repeat(rng.below(2)) + sheet_text(cells, is_danish) + "\n"
+  if rng.chance(0.5) { text.replace("\n", "\r\n") } else { text }
+}
+
+test "exports that are joined give all their readings, and no others" (seed: u64, is_danish: Bool) {
+  var rng = random.new(seed)
+  readings = farm(seed).readings.first_items(8)
+  var sheet = sheet_with_notes(edit rng, readings, is_danish)
+  for edit name in sheet[0] {
+    if name == "note" and rng.chance(0.3) { name = "note\nby the crew" }
+    if rng.chance(0.3) { name = name.upper_ascii() }
+  }
+
+  var text = "", part = copy sheet[..1]
+  for row in sheet[1..] {
+    while rng.chance(0.3) {
+      text.add(export_text(edit rng, part, is_danish))
+      part.truncate(1)
+    }
+
+    part.push(row)
+  }
+
+  text.add(export_text(edit rng, part, is_danish))
+  expect from_csv(text) == readings
+  expect refusal(text + "x")
+    == "a row has a different number of cells than the header, on line {text.count("\n") + 1}"
+}
+
+// The rows below it may have their columns in another order, or in other units.
+test "any other header further down refuses the file" (seed: u64, is_danish: Bool) {
+  var rng = random.new(seed)
+  sheet = sheet_with_notes(edit rng, farm(seed).readings.first_items(4), is_danish)
+  var other = copy sheet[0]
+  column = rng.below(other.size)
+  match each(0..5) {
+    0 => other.swap(column, (column + rng.between(1, 8)) % 9)
+    1 => other[column] = other[column].upper_ascii()
+    2 => other[column].add(each(" ", "_2"))
+    3 => _ = other.remove(column)
+    else => other.insert(column, "")
+  }
+
+  text = export_text(edit rng, sheet, is_danish) + export_text(edit rng, [other], is_danish)
+  expect refusal(text) != "accepted"
+}
+
 test "an empty file is refused, but a header alone isn't" {
   expect from_csv(header).is_empty()
   expect from_csv("") fails MissingColumn { column: "time" }
