@@ -40,7 +40,9 @@ SPEC.md is a brief, so these were decided here. The owner should check them agai
 - The whole file is refused, with the line, for a time that's unreadable or off the ten-minute marks, an
   unknown status, a row of the wrong length, or a number with the other decimal mark or with any mark
   for thousands, as in 1 300. A row of blank cells is skipped, whatever its length.
-- It's also refused if stray quotes have made one cell of several rows. A note may have several lines.
+- A row that repeats the header cell for cell is skipped, with or without a byte order mark before it.
+  Quotes don't matter there, but capitals and spaces do. Any other header refuses the file.
+- A file is refused if stray quotes have made one cell of several rows. A note may have several lines.
 - Power below -5% or above 150% of the curve's highest point is excluded as a meter's fault.
 - So is power that's one of the contract's error codes, once it's rounded to a watt. Both are given as
   `implausible_power`. But power beyond ±100,000 kW is impossible, so it's `missing_value`, listed or

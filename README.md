@@ -46,7 +46,7 @@ still pass for power, if it's from -5% to 150% of the curve's highest point.
 
 ### The readings
 A CSV in UTF-8 with these columns, in any order, with or without capitals. Other columns are ignored.
-Semicolons with decimal commas work too.
+Semicolons with decimal commas work too, and so do files with the same header, joined end to end.
 
 | Column | Holds |
 |-|-|

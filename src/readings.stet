@@ -52,17 +52,19 @@ pub BadRow is Shown {
 //
 // With a contract, the file also has to have the columns that its rules need.
 pub fn from_csv(source: Str, contract: Contract? = none) -> List<Reading> {
-  text = with_blank_rows_emptied(source)
+  text = tidied(source)
   separator = csv.guess_separator(text)
   mark: DecimalMark = if separator == ';' { :comma } else { :point }
   options = csv.RecordOptions { allow_missing: optional_columns, trim_cells: true }
   var rows = csv.named_reader(text, separator), readings = List<Reading>()
-  check_quotes(rows.names, separator, rows.line)
+  header = copy rows.names
+  check_quotes(header, separator, rows.line)
   rows.rename_columns(column_for)
   check_header(rows.names, contract)
   while rows.next() {
     check_quotes(rows.row, separator, rows.line)
     if rows.row.all(cell => cell.is_blank()) { continue }  // Its blank cells were in quotes.
+    if rows.row == header { continue }                     // Another export begins here.
     row = rows.decode<Row>(options)
     reading = row.to_reading(mark) catch problem { fail BadRow { line: rows.line, problem } }
     readings.push(reading)
@@ -71,17 +73,26 @@ pub fn from_csv(source: Str, contract: Contract? = none) -> List<Reading> {
   readings
 }
 
-// The reader skips an empty line and still counts it, but refuses a blank row of the wrong length.
-fn with_blank_rows_emptied(source: Str) -> Text {
-  var text = ""
-  for line in source.trim_prefix("\u{feff}").lines() {
-    if line.skip(0, spaces_and_separators) < line.size { text.add(line) }
+// Empties blank rows, since the reader skips an empty line and still counts it, but refuses a blank
+// row of the wrong length. It also drops the byte order mark before each export's header, which the
+// reader only allows once.
+fn tidied(source: Str) -> Text {
+  var text = "", header = ""
+  for line in source.lines() {
+    unmarked = line.trim_prefix(byte_order_mark)
+    if unmarked.skip(0, spaces_and_separators) < unmarked.size {
+      if header.is_empty() { header = unmarked.replace(`"`, "") }
+      is_marked_header = line.starts_with(byte_order_mark) and unmarked.replace(`"`, "") == header
+      text.add(if is_marked_header { unmarked } else { line })
+    }
+
     text.push('\n')
   }
 
   text
 }
 
+const byte_order_mark = "\u{feff}"
 const spaces_and_separators = ascii_set(" \t,;|")
 
 const optional_columns: [Str] = ["humidity", "pressure"]
