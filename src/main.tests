@@ -345,3 +345,18 @@ test "a contract that promises nothing at the required speeds is refused" with s
       == refused("contract: the power curve promises nothing at the required wind speeds")
   })
 }
+
+test "joined files with two columns of notes are read" with scenarios {
+  rows = """
+    time,status,wind_speed,wind_direction,power,temperature,note,note
+    2026-02-01T00:00:00Z,running,10,270,2400,10,a,b
+    2026-02-01T00:10:00Z,slowdown,10,270,900,10,,
+    time,status,wind_speed,wind_direction,power,temperature,note,note
+    2026-02-01T00:20:00Z,running,10.5,270,2700,10,,c
+
+    """
+  with_tool(() => {
+    expect run_on(small_turbine(), rows, "--output audit")
+      == audit(["used,10.00,", "excluded,,slowdown", "used,10.50,"])
+  })
+}
