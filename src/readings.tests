@@ -230,6 +230,34 @@ test "every column is found, whatever its capitals and spaces" (seed: u64, is_da
   expect from_csv(sheet_text(sheet, is_danish)) == readings
 }
 
+test "columns that aren't read change nothing, whatever their names" (seed: u64, is_danish: Bool) {
+  var rng = random.new(seed)
+  readings = farm(seed).readings.first_items(4)
+  var sheet = sheet_with_notes(edit rng, readings, is_danish)
+  for _ in 0..rng.between(1, 6) {
+    name = rng.choice(["note", "Note", "", " ", "power_2"]) else panic("it has five")
+    column = rng.between(0, sheet[0].size)
+    for i in 0..sheet.size {
+      sheet[i].insert(column, if i == 0 { name } else { "slowdown" })
+    }
+  }
+
+  expect from_csv(sheet_text(sheet, is_danish)) == readings
+}
+
+test "a column that's read can't be there twice" (seed: u64, is_danish: Bool) {
+  var rng = random.new(seed)
+  var sheet = sheet_with_notes(edit rng, farm(seed).readings.first_items(4), is_danish)
+  name = rng.choice(sheet[0].filter(name => name != "note")) else panic("it has eight")
+  twin = each(name, name.upper_ascii(), " {name}")
+  column = rng.between(0, sheet[0].size)
+  for i in 0..sheet.size {
+    sheet[i].insert(column, if i == 0 { twin } else { "" })
+  }
+
+  expect refusal(sheet_text(sheet, is_danish)) == "two columns have the same name, on line 1"
+}
+
 test "blank rows only move the line numbers" (seed: u64, is_danish: Bool) {
   var rng = random.new(seed)
   readings = farm(seed).readings.first_items(4)
