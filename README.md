@@ -45,8 +45,9 @@ A contract's list of error codes replaces the default, and may be empty. A code 
 still pass for power, if it's from -5% to 150% of the curve's highest point.
 
 ### The readings
-A CSV in UTF-8 with these columns, in any order, with or without capitals. Other columns are ignored.
-Semicolons with decimal commas work too, and so do files with the same header, joined end to end.
+A CSV in UTF-8 with these columns, in any order, with or without capitals. Other columns are ignored,
+and may share a name. Semicolons with decimal commas work too, and so do files with the same header,
+joined end to end.
 
 | Column | Holds |
 |-|-|

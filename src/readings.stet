@@ -55,17 +55,19 @@ pub fn from_csv(source: Str, contract: Contract? = none) -> List<Reading> {
   text = tidied(source)
   separator = csv.guess_separator(text)
   mark: DecimalMark = if separator == ';' { :comma } else { :point }
-  options = csv.RecordOptions { allow_missing: optional_columns, trim_cells: true }
-  var rows = csv.named_reader(text, separator), readings = List<Reading>()
-  header = copy rows.names
+  var rows = csv.reader(text, separator), readings = List<Reading>()
+  header = if rows.next() { copy rows.row } else { List<Text>() }
   check_quotes(header, separator, rows.line)
-  rows.rename_columns(column_for)
-  check_header(rows.names, contract)
+  positions = find_columns(header, rows.line, contract)
   while rows.next() {
+    if rows.row.size != header.size {
+      fail csv.ParseError { line: rows.line, kind: :wrong_cell_count }
+    }
+
     check_quotes(rows.row, separator, rows.line)
     if rows.row.all(cell => cell.is_blank()) { continue }  // Its blank cells were in quotes.
     if rows.row == header { continue }                     // Another export begins here.
-    row = rows.decode<Row>(options)
+    row = Row { cells: rows.row, positions }
     reading = row.to_reading(mark) catch problem { fail BadRow { line: rows.line, problem } }
     readings.push(reading)
   }
@@ -95,23 +97,42 @@ fn tidied(source: Str) -> Text {
 const byte_order_mark = "\u{feff}"
 const spaces_and_separators = ascii_set(" \t,;|")
 
-const optional_columns: [Str] = ["humidity", "pressure"]
+type Column =
+  | time
+  | status
+  | wind_speed
+  | wind_direction
+  | power
+  | temperature
+  | humidity
+  | pressure
 
-// Capitals don't matter, or a column headed Pressure would pass for one that was left out. Columns
-// that aren't read get no name, so that they can't clash.
-fn column_for(heading: Str) -> Text {
-  name = heading.trim().lower_ascii()
-  if csv.column_names<Row>().has(name) { name } else { "" }
-}
-
-// Without this, a wrong file would pass for one that only needs more readings.
-fn check_header(names: [Text], contract: Contract?) {
-  for column in csv.column_names<Row>() {
-    if not names.has(column) and not optional_columns.has(column) { fail MissingColumn { column } }
+// Returns where each of `Column.all` is in the header. Capitals don't matter, or a column headed
+// Pressure would pass for one that was left out. Only columns that aren't read may share a name,
+// which is why this isn't left to `csv.named_reader`.
+fn find_columns(header: [Text], line: Size, contract: Contract?) -> List<Int?> {
+  names = header.map(heading => heading.trim().lower_ascii())
+  if Column.all.any(column => names.count(name => name == column.name) > 1) {
+    fail csv.ParseError { line, kind: :duplicate_column }
   }
 
-  needs_pressure = contract is some(terms) and terms.rules.reference_air_density is not none
-  if needs_pressure and not names.has("pressure") { fail MissingColumn { column: "pressure" } }
+  Column.all.map(column => {
+    position = names.find_where(name => name == column.name)
+    if position is none and is_needed(column, contract) {
+      fail MissingColumn { column: column.name }
+    }
+
+    position
+  })
+}
+
+// No reading could be used without it, so the file mustn't pass for one that needs more hours.
+fn is_needed(column: Column, contract: Contract?) -> Bool {
+  match column {
+    :humidity => false
+    :pressure => contract is some(terms) and terms.rules.reference_air_density is not none
+    else => true
+  }
 }
 
 // Two stray quotes, such as ditto marks, make one cell of all that's between them, and the rows
@@ -127,30 +148,27 @@ fn check_quotes(cells: [Text], separator: csv.Separator, line: Int) {
   }
 }
 
-data Row {
-  time: Text,
-  status: Text,
-  wind_speed: Text,
-  wind_direction: Text,
-  power: Text,
-  temperature: Text,
-  humidity: Text = "",
-  pressure: Text = "",
+data Row { cells: [Text], positions: [Int?] }
+
+// It's blank if the file has no such column.
+fn Row.cell(self, column: Column) -> Str {
+  position = @positions[Int(column)] else return ""
+  @cells[position].trim_chars(spaces)
 }
 
-Row is csv.Csv
+const spaces = ascii_set(" \t")
 
 fn Row.to_reading(self, mark: DecimalMark) -> Reading {
-  start = time.parse(@time) else fail Problem.bad_time
+  start = time.parse(@cell(:time)) else fail Problem.bad_time
   Reading {
     start: PeriodStart.of(start) else fail Problem.off_the_mark,
-    status: parse_status(@status),
-    wind_speed: parse_speed(@wind_speed, mark),
-    wind_direction: parse_direction(@wind_direction, mark),
-    power: parse_power(@power, mark),
-    temperature: parse_temperature(@temperature, mark),
-    humidity: parse_share(@humidity, mark),
-    pressure: parse_pressure(@pressure, mark),
+    status: parse_status(@cell(:status)),
+    wind_speed: parse_speed(@cell(:wind_speed), mark),
+    wind_direction: parse_direction(@cell(:wind_direction), mark),
+    power: parse_power(@cell(:power), mark),
+    temperature: parse_temperature(@cell(:temperature), mark),
+    humidity: parse_share(@cell(:humidity), mark),
+    pressure: parse_pressure(@cell(:pressure), mark),
   }
 }
 
