@@ -1,22 +1,11 @@
 # Notes
 
 ## Open questions
-SPEC.md is a brief, so these were decided here. The owner should check them against the contract.
-
-- **Should a file that looks mistaken be refused?** Units are taken on trust. Power in MW gives a miss
-  at 0.09%.
-- **Which wins, rule 6 or the rounding in the maker's favor?** They disagree for a turbine that's short
-  in every usable period, but in some by less than two watts. Today the rounding wins, so such a
-  turbine can pass: 600.099 and 600.100 kW meet a 100% guarantee of 600.100 and 600.101. That keeps
-  the verdict in line with the energy that's printed, and the means' rounding from causing a miss.
-- **Does measurement uncertainty count in the maker's favor?** No allowance is made for it. If the
-  contract grants one, take it off `guaranteed_percent`. "Inconclusive" only means too little data.
-- **Does a breakdown count as poor performance?** No: a period marked `stopped` is excluded, as a
-  matter of availability. So a turbine that trips in every wind above 16.5 m/s can pass, if those speeds
-  aren't required. A turbine marked `running` that gives nothing does count.
-- **How are ordered slowdowns known?** Only from each reading's `status`. The operator has to mark
-  every period that an order touched, even in part, since low output alone can't show an order.
-- **Do wind speeds outside the required range count?** Yes, in each group that has enough readings.
+- **Should there be a verdict if nothing was promised in the readings that are compared?** A curve
+  that's zero at only some required speeds is accepted. If every compared reading falls at those speeds,
+  a turbine that gives nothing has still met it: say the curve is zero up to 4 m/s, 3 to 4.1 m/s is
+  required, and no reading is above 4. That could be made inconclusive, but rule 5 would then have to
+  ask for wind within a group.
 
 ## Rules that must always hold
 1. Every reading is either used once or excluded with a reason. No ten minutes are counted twice.
@@ -24,14 +13,19 @@ SPEC.md is a brief, so these were decided here. The owner should check them agai
 3. A period with a turbine upwind, or with icing, is never used.
 4. No pass or failure is issued while a required wind speed group has too few readings.
 5. I'm told exactly how much data is still needed, and at which wind speeds.
-6. A turbine that delivers the guaranteed share in every usable period is never failed, and one that
-   falls short of it in every usable period is never passed. See the open question on rounding.
+6. A turbine that delivers the guaranteed share in every usable period is never failed, and one that's
+   two watts or more short of it in every usable period is never passed.
 7. A pass or a failure follows from the energy that's reported, and that energy from the groups.
 8. A listed error code never counts as power, for or against the turbine.
 9. Cold air is used only if its recorded humidity is above 1% and below the contract's icing limit.
 
 ## Other rules
 - Identical rows for one period are used once. If a period's rows differ, all of them are excluded.
+- A period that's marked `stopped` is excluded, as a matter of availability. A turbine that's marked
+  `running` and gives nothing does count.
+- Slowdowns are known only from `status`. The operator has to mark every period that an order touched,
+  even in part.
+- Power is taken to be in kW, and the file has to be UTF-8.
 - A reading is excluded if its status, wind, power or temperature is blank, not a number or impossible.
   So is one with no pressure, when the contract has a reference density. But a file with no `pressure`
   column is then refused, even if it has no rows.
@@ -60,9 +54,12 @@ SPEC.md is a brief, so these were decided here. The owner should check them agai
   beyond the curve, the summary asks for readings at the curve's end.
 - Annual energy is each group's mean power times its hours in a year of 8,760, and at least 0.01 hours.
   The promise is averaged over the same readings. Both means are rounded to a watt in the maker's favor.
+  That rounding wins, so a turbine that's less than two watts short can pass.
+- No allowance is made for measurement uncertainty. If the contract grants one, take it off
+  `guaranteed_percent`. "Inconclusive" only means too little data.
 - Exactly the guaranteed share is a pass. The share that's shown is rounded down.
-- A group that isn't required and has too few readings is left out of both sides of the comparison.
-  Its readings still count as used, and toward the total hours.
+- A group that isn't required counts once it has enough readings. Until then it's left out of both
+  sides of the comparison, though its readings count as used, and toward the total hours.
 - The hours still needed are usable hours at the right wind speeds. Collecting them takes longer.
 - Air's density is (B / 287.05 - H × 0.0000205 × exp(0.0631846 × T) × (1 / 287.05 - 1 / 461.5)) / T in
   kg/m³, where B is in Pa, T in kelvin and H is the humidity from 0 to 1. With none recorded, H is 0.

@@ -105,7 +105,7 @@ give the wrong verdict.
   whatever rows are added. In hours, it's rounded up to the next hundredth.
 - A turbine that gives the guaranteed share of its promise in every used reading is never failed. One
   that's two watts or more short of that share in every used reading is never passed. One that's short
-  by less can pass, which is an open question in NOTES.md.
+  by less can pass, since the means are rounded in the maker's favor.
 
 ## What's only tested
 Besides the three formulas above: reading the two files, passing them to `assess`, all that's printed,

@@ -24,7 +24,7 @@ test "a turbine scores the share of its promise that it gives" {
   expect assessment.verdict == if percent >= 95 { :met } else { :missed }
 }
 
-// Rule 6 in NOTES.md and the rounding in the maker's favor disagree here. It's an open question.
+// This is why rule 6 in NOTES.md says two watts.
 test "the rounding of the means can pass a turbine that's one watt short, but not two" {
   power_curve = [Point { wind_speed: 6, power: 600 }, Point { wind_speed: 8, power: 600.2 }]
   rules = Rules { ..small_rules, guaranteed_percent: 100, required_from: 7 }
