@@ -110,15 +110,20 @@ give the wrong verdict.
 ## What's only tested
 Besides the three formulas above: reading the two files, passing them to `assess`, all that's printed,
 and that nothing panics. Overflows and indexes that the compiler couldn't rule out are checked at run
-time, and would stop the program. A contract's own conditions are checked as it's read or made.
+time, and would stop the program. A contract's own conditions, such as that its curve promises some
+power, are checked as it's read or made.
 
 - `assess` is compared with an exact model, on generated contracts with many neighbors, curves that
   fall and every rule varied. The model has the same formulas, so it can't show that they're the
   standard's.
 - Generated farms are written out as files and run through the command. Its three outputs are checked
   against the assessment.
-- Files are read with stray quotes, blank rows, capitals in the header and numbers in many forms. No
-  row or number may be lost without the file being refused.
+- Files are read with stray quotes, blank rows, repeated headers, extra columns, capitals in the header
+  and numbers in many forms. No row or number may be lost without the file being refused.
+- A file is refused for lacking a column exactly if no reading could be used without it.
+- On curves that are zero in places, a contract is accepted exactly if it fails a turbine that gives
+  nothing at every required speed.
 - The library is added to another project, where it has to give the command's three outputs.
 - The built command runs on up to ten years of readings from simulated turbines whose true performance
-  is known. No real turbine's data has been tried.
+  is known. They work out moist air's density by another formula. No real turbine's data has been
+  tried.
