@@ -1,11 +1,9 @@
 # Notes
 
 ## Open questions
-- **Should there be a verdict if nothing was promised in the readings that are compared?** A curve
-  that's zero at only some required speeds is accepted. If every compared reading falls at those speeds,
-  a turbine that gives nothing has still met it: say the curve is zero up to 4 m/s, 3 to 4.1 m/s is
-  required, and no reading is above 4. That could be made inconclusive, but rule 5 would then have to
-  ask for wind within a group.
+- **Should the first `recovery_minutes` of a logged span be excluded?** A log that's complete from
+  midnight needn't list a stop that ended at 23:55, though the turbine is still recovering from it. The
+  ticket only asks that a period be covered, so those readings are used.
 
 ## Rules that must always hold
 1. Every reading is either used once or excluded with a reason. No ten minutes are counted twice.
@@ -18,13 +16,16 @@
 7. A pass or a failure follows from the energy that's reported, and that energy from the groups.
 8. A listed error code never counts as power, for or against the turbine.
 9. Cold air is used only if its recorded humidity is above 1% and below the contract's icing limit.
+10. A period that the log's slowdown, stop or icing touches, even for a second, is never used.
+11. Neither the order of the log's rows nor giving one twice changes any reading's fate or reason.
+12. Rules 1 to 9 hold with a log too.
 
 ## Other rules
 - Identical rows for one period are used once. If a period's rows differ, all of them are excluded.
 - A period that's marked `stopped` is excluded, as a matter of availability. A turbine that's marked
   `running` and gives nothing does count.
-- Slowdowns are known only from `status`. The operator has to mark every period that an order touched,
-  even in part.
+- Slowdowns are known from `status` and from the event log. The operator has to mark every period that
+  an order touched, even in part, unless the order is in the log.
 - Power is taken to be in kW, and the file has to be UTF-8.
 - A reading is excluded if its status, wind, power or temperature is blank, not a number or impossible.
   So is one with no pressure, when the contract has a reference density. But a file with no `pressure`
@@ -42,6 +43,7 @@
   `implausible_power`. But power beyond ±100,000 kW is impossible, so it's `missing_value`, listed or
   not. A code beyond ±9 × 10¹⁵ kW needn't be listed, and is too large for a contract to hold.
 - A contract is refused if its promise, rounded down to a watt, is zero at every required wind speed.
+  Otherwise, where nothing was promised in the compared readings, giving nothing meets it.
 - Wind below the curve's first point or above its last is excluded. Between points the promise is linear.
 - Readings are rounded to 0.01 m/s, a watt, 0.1 degree, 0.1 °C, 0.01% humidity and 0.1 hPa. A contract
   with finer numbers than these, or with an unknown field, is refused.
@@ -60,8 +62,31 @@
 - Exactly the guaranteed share is a pass. The share that's shown is rounded down.
 - A group that isn't required counts once it has enough readings. Until then it's left out of both
   sides of the comparison, though its readings count as used, and toward the total hours.
-- The hours still needed are usable hours at the right wind speeds. Collecting them takes longer.
+- The hours still needed are usable hours at the right wind speeds. Collecting them takes longer. They're
+  for the log as it stands, so a log that covers more of the readings can lower them too.
 - Air's density is (B / 287.05 - H × 0.0000205 × exp(0.0631846 × T) × (1 / 287.05 - 1 / 461.5)) / T in
   kg/m³, where B is in Pa, T in kelvin and H is the humidity from 0 to 1. With none recorded, H is 0.
 - The density correction is for a turbine with pitch control. The corrected speed is rounded to the
   nearest 0.01 m/s, and it's the one that's grouped and asked for.
+
+### The event log
+- The log is read like the readings, as to separators, capitals, other columns, blank rows, repeated
+  headers, rows of the wrong length and stray quotes. Its times are kept to a microsecond.
+- An unreadable time, an unknown or blank event, an end before its start or a `logged` with no end
+  refuses the log, with the line, whichever turbine it's for.
+- A row applies if its turbine is blank or is the tested one. Names are compared without capitals or the
+  spaces around them, and Å is the same whether it's one character or two. Other rows change no fate.
+- An event includes its start but not its end. One that ends as it starts still includes that moment.
+  Recovery is added to the end as it's written, so ten minutes after such an event at 01:00 are over at
+  01:10. It isn't added to a `logged` span, or to a `status`.
+- A period that shares any time with a slowdown, stop or icing is excluded. Of the reasons that the log
+  and `status` give, the first in the usual order is named. Repeats and conflicts come before them, and
+  are judged from the readings alone.
+- If a `logged` row applies, a period that such rows together don't wholly cover is `not_logged`, which
+  comes just after `ice_reported`. Readings with no `status` column then count as `running`, but a blank
+  cell is still a missing value. If none applies, nothing is `not_logged`, and `status` is required.
+- The audit's `event_line` is the lowest line whose event gives the reading's reason, even if `status`
+  gives it too. The header is line 1, blank lines count, and a row of several lines has its first.
+- The events that are counted are rows, `logged` ones and repeats too. One for the whole farm counts for
+  this turbine. Each other name is given once, as first written and in that order.
+- A log with no rows is still a log, so the outputs have their parts about events.
