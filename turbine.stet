@@ -12,6 +12,7 @@ import ./src/groups
 import ./src/guarantee
 import ./src/readings as rows
 import ./src/screening
+import ./src/sheet
 import ./src/summary
 import ./src/units
 import ./src/verdict
@@ -38,7 +39,7 @@ pub type Sample = screening.Sample
 pub type Reason = screening.Reason
 
 // Why a file of readings is refused.
-pub type MissingColumn = rows.MissingColumn
+pub type MissingColumn = sheet.MissingColumn
 pub type BadRow = rows.BadRow
 pub type Problem = rows.Problem
 

@@ -2,6 +2,7 @@
 import csv { DecimalMark }
 import time
 import ./contract { Contract }
+import ./sheet { Heading, Row, RunawayQuote, read_rows }
 import ./units {
   Celsius, Degrees, Direction, Hectopascals, Kilowatts, MetersPerSecond, Percent, Power, Pressure,
   Share, Speed, Temperature,
@@ -26,12 +27,6 @@ pub data Reading {
   pressure: Pressure? = none,
 }
 
-pub data MissingColumn { column: Text }
-
-pub MissingColumn is Shown {
-  fn text(self) -> Text { "there's no column called {@column}" }
-}
-
 pub data BadRow { line: Int, problem: Problem }
 
 pub table Problem | message: Str {
@@ -52,50 +47,16 @@ pub BadRow is Shown {
 //
 // With a contract, the file also has to have the columns that its rules need.
 pub fn from_csv(source: Str, contract: Contract? = none) -> List<Reading> {
-  text = tidied(source)
-  separator = csv.guess_separator(text)
-  mark: DecimalMark = if separator == ';' { :comma } else { :point }
-  var rows = csv.reader(text, separator), readings = List<Reading>()
-  header = if rows.next() { copy rows.row } else { List<Text>() }
-  check_quotes(header, separator, rows.line)
-  positions = find_columns(header, rows.line, contract)
-  while rows.next() {
-    if rows.row.size != header.size {
-      fail csv.ParseError { line: rows.line, kind: :wrong_cell_count }
-    }
+  headings = Column.all.map(column => {
+    Heading { name: column.name, is_needed: is_needed(column, contract) }
+  })
 
-    check_quotes(rows.row, separator, rows.line)
-    if rows.row.all(cell => cell.is_blank()) { continue }  // Its blank cells were in quotes.
-    if rows.row == header { continue }                     // Another export begins here.
-    row = Row { cells: rows.row, positions }
-    reading = row.to_reading(mark) catch problem { fail BadRow { line: rows.line, problem } }
-    readings.push(reading)
+  read_rows(source, headings, row => {
+    to_reading(row) catch problem { fail BadRow { line: row.line, problem } }
+  }) catch RunawayQuote(quote) {
+    fail BadRow { line: quote.line, problem: :runaway_quote }
   }
-
-  readings
 }
-
-// Empties blank rows, since the reader skips an empty line and still counts it, but refuses a blank
-// row of the wrong length. It also drops the byte order mark before each export's header, which the
-// reader only allows once.
-fn tidied(source: Str) -> Text {
-  var text = "", header = ""
-  for line in source.lines() {
-    unmarked = line.trim_prefix(byte_order_mark)
-    if unmarked.skip(0, spaces_and_separators) < unmarked.size {
-      if header.is_empty() { header = unmarked.replace(`"`, "") }
-      is_marked_header = line.starts_with(byte_order_mark) and unmarked.replace(`"`, "") == header
-      text.add(if is_marked_header { unmarked } else { line })
-    }
-
-    text.push('\n')
-  }
-
-  text
-}
-
-const byte_order_mark = "\u{feff}"
-const spaces_and_separators = ascii_set(" \t,;|")
 
 type Column =
   | time
@@ -107,25 +68,6 @@ type Column =
   | humidity
   | pressure
 
-// Returns where each of `Column.all` is in the header. Capitals don't matter, or a column headed
-// Pressure would pass for one that was left out. Only columns that aren't read may share a name,
-// which is why this isn't left to `csv.named_reader`.
-fn find_columns(header: [Text], line: Size, contract: Contract?) -> List<Int?> {
-  names = header.map(heading => heading.trim().lower_ascii())
-  if Column.all.any(column => names.count(name => name == column.name) > 1) {
-    fail csv.ParseError { line, kind: :duplicate_column }
-  }
-
-  Column.all.map(column => {
-    position = names.find_where(name => name == column.name)
-    if position is none and is_needed(column, contract) {
-      fail MissingColumn { column: column.name }
-    }
-
-    position
-  })
-}
-
 // No reading could be used without it, so the file mustn't pass for one that needs more hours.
 fn is_needed(column: Column, contract: Contract?) -> Bool {
   match column {
@@ -135,40 +77,20 @@ fn is_needed(column: Column, contract: Contract?) -> Bool {
   }
 }
 
-// Two stray quotes, such as ditto marks, make one cell of all that's between them, and the rows
-// there would be lost. A cell of several lines may be a note, but not if it has a row's time in it.
-fn check_quotes(cells: [Text], separator: csv.Separator, line: Int) {
-  for cell in cells {
-    if not cell.has('\n') { continue }
-    for text in cell.lines() {
-      if text.split(separator).any(piece => time.parse(piece.trim()) is not none) {
-        fail BadRow { line, problem: :runaway_quote }
-      }
-    }
-  }
-}
-
-data Row { cells: [Text], positions: [Int?] }
-
 // It's blank if the file has no such column.
-fn Row.cell(self, column: Column) -> Str {
-  position = @positions[Int(column)] else return ""
-  @cells[position].trim_chars(spaces)
-}
+fn Column.cell(self, row: Row) -> Str { row.cell(Int(self)) else "" }
 
-const spaces = ascii_set(" \t")
-
-fn Row.to_reading(self, mark: DecimalMark) -> Reading {
-  start = time.parse(@cell(:time)) else fail Problem.bad_time
+fn to_reading(row: Row) -> Reading {
+  start = time.parse(Column.time.cell(row)) else fail Problem.bad_time
   Reading {
     start: PeriodStart.of(start) else fail Problem.off_the_mark,
-    status: parse_status(@cell(:status)),
-    wind_speed: parse_speed(@cell(:wind_speed), mark),
-    wind_direction: parse_direction(@cell(:wind_direction), mark),
-    power: parse_power(@cell(:power), mark),
-    temperature: parse_temperature(@cell(:temperature), mark),
-    humidity: parse_share(@cell(:humidity), mark),
-    pressure: parse_pressure(@cell(:pressure), mark),
+    status: parse_status(Column.status.cell(row)),
+    wind_speed: parse_speed(Column.wind_speed.cell(row), row.mark),
+    wind_direction: parse_direction(Column.wind_direction.cell(row), row.mark),
+    power: parse_power(Column.power.cell(row), row.mark),
+    temperature: parse_temperature(Column.temperature.cell(row), row.mark),
+    humidity: parse_share(Column.humidity.cell(row), row.mark),
+    pressure: parse_pressure(Column.pressure.cell(row), row.mark),
   }
 }
 

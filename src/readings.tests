@@ -1,5 +1,6 @@
 import random
 import ./farms { farm, to_csv }
+import ./sheet { MissingColumn }
 
 const header = "time,status,wind_speed,wind_direction,power,temperature,humidity\n"
 

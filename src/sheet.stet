@@ -1,0 +1,99 @@
+// Reads the rows of a CSV file that an operator has exported, and may have joined or edited.
+import csv { DecimalMark }
+import time
+
+// The name is in lower case.
+pub data Heading { name: Str, is_needed: Bool }
+
+pub data MissingColumn { column: Text }
+
+pub MissingColumn is Shown {
+  fn text(self) -> Text { "there's no column called {@column}" }
+}
+
+pub data RunawayQuote { line: Int }
+
+pub type Row { pub line: Int, pub mark: DecimalMark, cells: [Text], positions: [Int?] }
+
+// `column` is a position among the headings. It's none if the file has no such column.
+pub fn Row.cell(self, column: Int) -> Str? { @cells[try @positions[column]].trim_chars(spaces) }
+
+const spaces = ascii_set(" \t")
+
+// Parses each row that isn't blank or a header, in the file's order.
+pub fn read_rows<T: Owned, E>(
+  source: Str,
+  headings: [Heading],
+  parse: fn(Row) -> T fails E,
+) -> List<T> {
+  text = tidied(source)
+  separator = csv.guess_separator(text)
+  mark: DecimalMark = if separator == ';' { :comma } else { :point }
+  var rows = csv.reader(text, separator), parsed = List<T>()
+  header = if rows.next() { copy rows.row } else { List<Text>() }
+  check_quotes(header, separator, rows.line)
+  positions = find_columns(header, rows.line, headings)
+  while rows.next() {
+    if rows.row.size != header.size {
+      fail csv.ParseError { line: rows.line, kind: :wrong_cell_count }
+    }
+
+    check_quotes(rows.row, separator, rows.line)
+    if rows.row.all(cell => cell.is_blank()) { continue }  // Its blank cells were in quotes.
+    if rows.row == header { continue }                     // Another export begins here.
+    parsed.push(parse(Row { line: rows.line, mark, cells: rows.row, positions }))
+  }
+
+  parsed
+}
+
+// Empties blank rows, since the reader skips an empty line and still counts it, but refuses a blank
+// row of the wrong length. It also drops the byte order mark before each export's header, which the
+// reader only allows once.
+fn tidied(source: Str) -> Text {
+  var text = "", header = ""
+  for line in source.lines() {
+    unmarked = line.trim_prefix(byte_order_mark)
+    if unmarked.skip(0, spaces_and_separators) < unmarked.size {
+      if header.is_empty() { header = unmarked.replace(`"`, "") }
+      is_marked_header = line.starts_with(byte_order_mark) and unmarked.replace(`"`, "") == header
+      text.add(if is_marked_header { unmarked } else { line })
+    }
+
+    text.push('\n')
+  }
+
+  text
+}
+
+const byte_order_mark = "\u{feff}"
+const spaces_and_separators = ascii_set(" \t,;|")
+
+// Returns where each heading is in the header. Capitals don't matter, or a column headed Pressure
+// would pass for one that was left out. Only columns that aren't read may share a name, which is
+// why this isn't left to `csv.named_reader`.
+fn find_columns(header: [Text], line: Size, headings: [Heading]) -> List<Int?> {
+  names = header.map(cell => cell.trim().lower_ascii())
+  if headings.any(heading => names.count(name => name == heading.name) > 1) {
+    fail csv.ParseError { line, kind: :duplicate_column }
+  }
+
+  headings.map(heading => {
+    position = names.find_where(name => name == heading.name)
+    if position is none and heading.is_needed { fail MissingColumn { column: heading.name } }
+    position
+  })
+}
+
+// Two stray quotes, such as ditto marks, make one cell of all that's between them, and the rows
+// there would be lost. A cell of several lines may be a note, but not if it has a row's time in it.
+fn check_quotes(cells: [Text], separator: csv.Separator, line: Int) {
+  for cell in cells {
+    if not cell.has('\n') { continue }
+    for text in cell.lines() {
+      if text.split(separator).any(piece => time.parse(piece.trim()) is not none) {
+        fail RunawayQuote { line }
+      }
+    }
+  }
+}
