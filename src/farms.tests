@@ -4,6 +4,7 @@ import random { Rng }
 import time
 import ./contract { AnnualWind, Contract, Rules }
 import ./curve { Curve, Point, highest_speed, lowest_speed, promised_at, promises_power }
+import ./events { Event, EventKind }
 import ./readings { Reading, Status, period }
 import ./units {
   Celsius, Degrees, Hectopascals, Kilowatts, Meters, MetersPerSecond, Percent, Power, Share, Speed,
@@ -163,14 +164,46 @@ fn near(edit rng: Rng, limit: Int, low: Int, high: Int) -> Int {
   if rng.chance(0.15) { limit + rng.between(-1, 1) } else { rng.between(low, high) }
 }
 
+// The events are numbered as a file's rows are, and fall among the periods of a farm's readings.
+pub fn draw_log(edit rng: Rng) -> List<Event> {
+  var log = List<Event>()
+  for i in 0..rng.between(0, 40) {
+    kind = rng.choice(EventKind.all) else panic("there are four")
+    var start = draw_moment(edit rng, Moment.epoch() + period * rng.between(-120, 300))
+    if rng.chance(0.3) and rng.choice(log) is some(earlier) {
+      start = draw_moment(edit rng, earlier.end else earlier.start)
+    }
+
+    length = period * rng.below(if kind is :logged or rng.chance(0.1) { 150 } else { 4 })
+    end = max(draw_moment(edit rng, start.round_down(period) + length), start)
+    log.push(Event {
+      turbine: rng.choice(["", "T0", "T0", "t0", "T1", "t1", "T00"]) else panic("there are seven"),
+      kind,
+      start,
+      end: if kind is not :logged and rng.chance(0.02) { none } else { end },
+      line: i + 2,
+    })
+  }
+
+  log
+}
+
+// Most are at the given moment, or as near to it as can be.
+fn draw_moment(edit rng: Rng, moment: Moment) -> Moment {
+  match rng.below(4) {
+    0 => moment + 1us * rng.between(-1, 1)
+    1 => moment + 1s * rng.below(600)
+    else => moment
+  }
+}
+
 // Writes the readings as a Danish spreadsheet would, in local time, or else in English form and
 // UTC.
 pub fn to_csv(readings: [Reading], is_danish: Bool) -> Text {
   var text = "time,status,wind_speed,wind_direction,power,temperature,humidity,pressure\n"
   for reading in readings {
-    (offset, zone): (Duration, Str) = if is_danish { (2h, "+02:00") } else { (0s, "Z") }
     cells: List<Text> = [
-      time.Timestamp.of(reading.start + offset).format_fixed(0).replace("Z", zone),
+      time_cell(reading.start, 0, is_danish),
       reading.status?.name else "",
       cell(reading.wind_speed),
       cell(reading.wind_direction),
@@ -183,6 +216,21 @@ pub fn to_csv(readings: [Reading], is_danish: Bool) -> Text {
   }
 
   if is_danish { text.replace(",", ";").replace(".", ",") } else { text }
+}
+
+pub fn log_to_csv(log: [Event], is_danish: Bool) -> Text {
+  var text = "turbine,event,start,end\n"
+  for event in log {
+    end = event.end.map(moment => time_cell(moment, 6, is_danish)) else ""
+    text.add("{event.turbine},{event.kind.name},{time_cell(event.start, 6, is_danish)},{end}\n")
+  }
+
+  if is_danish { text.replace(",", ";") } else { text }
+}
+
+fn time_cell(moment: Moment, places: Int, is_danish: Bool) -> Text {
+  (offset, zone): (Duration, Str) = if is_danish { (2h, "+02:00") } else { (0s, "Z") }
+  time.Timestamp.of(moment + offset).format_fixed(places).replace("Z", zone)
 }
 
 fn cell<T: Shown>(value: T?) -> Text {

@@ -1,0 +1,67 @@
+// The farm's log of slowdowns, stops and icing, and the CSV file that it comes in.
+import time
+import unicode
+import ./sheet { Heading, Row, RunawayQuote, read_rows }
+
+// `logged` isn't something that happened, but a span for which the log is complete.
+pub type EventKind = slowdown | stopped | iced | logged
+
+// It includes its start but not its end. One that ends as it starts still includes that moment.
+pub data Event {
+  turbine: Text,  // It's blank for the whole farm.
+  kind: EventKind,
+  start: Moment,
+  end: Moment?,  // It's none if the event is still going on.
+  line: Int,     // What the audit knows it by. In a file, the header is line 1.
+}
+  where (end else start) >= start, "the end is before the start",
+    kind != :logged or end is not none, "a logged span has to have an end"
+
+pub fn Event.applies_to(self, turbine: Str) -> Bool {
+  key = unicode.name_key(@turbine)
+  key.is_empty() or key == unicode.name_key(turbine)
+}
+
+pub data BadEvent { line: Int, problem: EventProblem }
+
+pub table EventProblem | message: Str {
+  bad_start            | "the start isn't like 2026-01-31T23:50:00+01:00"
+  bad_end              | "the end isn't blank, or like 2026-01-31T23:50:00+01:00"
+  bad_event            | "the event isn't slowdown, stopped, iced or logged"
+  ends_before_start    | "the end is before the start"
+  logged_without_end   | "a logged span has to have an end"
+  runaway_quote        | "a quote runs on into the next row"
+}
+
+pub BadEvent is Shown {
+  fn text(self) -> Text { "line {@line}: {@problem.message}" }
+}
+
+// Returns one event for each row, in the file's order. A row that can't be understood fails the
+// whole file, whichever turbine it's for.
+pub fn from_csv(source: Str) -> List<Event> {
+  headings = Column.all.map(column => Heading { name: column.name, is_needed: true })
+  read_rows(source, headings, row => {
+    to_event(row) catch problem { fail BadEvent { line: row.line, problem } }
+  }) catch RunawayQuote(quote) {
+    fail BadEvent { line: quote.line, problem: :runaway_quote }
+  }
+}
+
+type Column = turbine | event | start | end
+
+fn Column.cell(self, row: Row) -> Str { row.cell(Int(self)) else panic("every column is needed") }
+
+fn to_event(row: Row) -> Event {
+  kind = EventKind.from_name(Column.event.cell(row).lower_ascii()) else fail EventProblem.bad_event
+  start = time.parse(Column.start.cell(row)) else fail EventProblem.bad_start
+  end = parse_end(Column.end.cell(row))
+  if end is some(moment) and moment < start { fail EventProblem.ends_before_start }
+  if end is none and kind is :logged { fail EventProblem.logged_without_end }
+  Event { turbine: unicode.trim(Column.turbine.cell(row)), kind, start, end, line: row.line }
+}
+
+fn parse_end(cell: Str) -> Moment? {
+  if cell.is_empty() { return none }
+  time.parse(cell) else fail EventProblem.bad_end
+}

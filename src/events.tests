@@ -1,0 +1,107 @@
+import random
+import ./farms { draw_log, log_to_csv }
+
+const header = "turbine,event,start,end\n"
+
+fn at(clock: Str) -> Moment {
+  time.parse("2026-02-01T{clock}Z") else panic("that's a time")
+}
+
+fn refusal(text: Str) -> Text {
+  _ = from_csv(text) catch e { return "{e}" }
+  "accepted"
+}
+
+test "a row's times may be off the marks, and its end may be blank" {
+  text = header
+    + "T07,slowdown,2026-02-01T01:12:00+01:00,2026-02-01T00:25:30.5Z\n"
+    + "\n"
+    + ", Iced ,2026-02-01T00:30:00Z, \n"
+  expect from_csv(text) == [
+    Event {
+      turbine: "T07",
+      kind: :slowdown,
+      start: at("00:12:00"),
+      end: at("00:25:30.5"),
+      line: 2,
+    },
+    Event { turbine: "", kind: :iced, start: at("00:30:00"), end: none, line: 4 },
+  ]
+}
+
+test "joined Danish exports are read, and a note's lines are counted" {
+  danish = "\u{feff}Start;End;Event;Turbine;Note;Note\r\n"
+  row = "2026-02-01T00:00:00Z;2026-02-01T00:00:00Z;LOGGED; Mølle 7\u{a0};\"a,\r\nb\";\r\n"
+  first = Event {
+    turbine: "Mølle 7",
+    kind: :logged,
+    start: at("00:00:00"),
+    end: at("00:00:00"),
+    line: 2,
+  }
+
+  expect from_csv(danish + row + ";;\r\n" + danish + row) == [first, Event { ..first, line: 6 }]
+}
+
+test "a row that can't be understood refuses the log, whichever turbine it's for" {
+  (row, problem): (Str, EventProblem) = each(
+    ("slowdown,2026-02-01 00:00,", :bad_start),
+    ("slowdown,,2026-02-01T00:00:00Z", :bad_start),
+    ("slowdown,2026-02-01T00:00:00Z,2026-02-01T01:00:00", :bad_end),
+    ("running,2026-02-01T00:00:00Z,", :bad_event),
+    (",2026-02-01T00:00:00Z,", :bad_event),
+    ("iced,2026-02-01T00:30:00Z,2026-02-01T01:29:59+01:00", :ends_before_start),
+    ("logged,2026-02-01T00:00:00Z,", :logged_without_end),
+  )
+  expect refusal(header + "\n{each("", "T06")},{row}") == "line 3: {problem.message}"
+}
+
+test "the log has to have all four columns, but needn't have rows" {
+  name = each("turbine", "event", "start", "end")
+  expect refusal(header.replace(name, "note")) == "there's no column called {name}"
+  expect from_csv(header).is_empty()
+}
+
+test "a row applies to its own turbine however it's written, and a blank one to all" {
+  event = Event { turbine: "", kind: :iced, start: at("00:00:00"), end: none, line: 2 }
+  tested = each("Mølle Å7", " MØLLE å7 ")
+  for turbine in ["", " ", "\u{a0}", "mølle å7", "\tMØLLE Å7\u{a0}", "Mølle A\u{30a}7"] {
+    expect Event { ..event, turbine }.applies_to(tested)
+  }
+
+  for turbine in ["Mølle", "MølleÅ7", "Molle A7", "Mølle Å70"] {
+    expect not Event { ..event, turbine }.applies_to(tested)
+  }
+}
+
+test "a log is read back, in either form" (seed: u64, is_danish: Bool) {
+  var rng = random.new(seed)
+  log = draw_log(edit rng)
+  expect from_csv(log_to_csv(log, is_danish)) == log
+}
+
+test "ditto marks for the turbine don't hide a row" {
+  row = "\",slowdown,2026-02-01T00:00:00Z,\n"
+  expect refusal(header + row + row) == "line 2: a quote runs on into the next row"
+}
+
+test "no event is lost, wherever two stray quotes fall" (seed: u64) {
+  var rng = random.new(seed)
+  log = draw_log(edit rng).first_items(4)
+  var rows =
+    log_to_csv(log, false).lines().map(line => { "{line},note".split(',').map(cell => Text(cell)) })
+
+  first = rng.below(rows.size)
+  last = rng.between(first, rows.size - 1)
+  column = rng.below(5)
+  rows[first][column].insert(0, `"`)
+  rows[last][if rng.chance(0.8) { column } else { rng.below(5) }].add(`"`)
+  found = from_csv(rows.map(cells => cells.join(",")).join("\n")) catch _ { return }
+  expect found == log
+}
+
+test "a damaged log is read or refused, without a panic" (position: u16, byte: u8) {
+  var bytes = concat([header, "T07,logged,2026-01-31T23:50:00+01:00,2026-01-31T23:50:00+01:00\n"])
+  bytes[Int(position) % bytes.size] = byte
+  _ = from_csv(bytes.utf8_lossy()) catch _ { return }
+}
