@@ -18,6 +18,8 @@ import ./src/units
 import ./src/verdict
 import ./src/wakes
 
+pub type RecoveryMinutes = terms.RecoveryMinutes
+
 // What goes in. `Contract.from_json` reads a contract.
 pub type Contract = terms.Contract
 pub type Rules = terms.Rules

@@ -39,11 +39,13 @@ pub data Rules {
   icing_min_humidity: Share = 80,
   reference_air_density: Density? = none,  // Without it, wind speeds are taken as they are.
   power_error_codes: List<Kilowatts> = [-999, -99, 9999],  // What's logged for a failed meter.
+  recovery_minutes: RecoveryMinutes = 0,  // Added to each slowdown, stop and icing in the log.
 } where required_from <= required_to, "required_from is above required_to"
 
 pub type Width = Speed where it > 0
 pub type MinReadings = Int where 1 <= it <= 1_000_000_000
 pub type MinHours = Int where 0 <= it <= 1_000_000_000
+pub type RecoveryMinutes = Int where 0 <= it <= 1440
 
 pub Contract is Json
 

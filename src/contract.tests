@@ -35,6 +35,7 @@ test "a contract is read, with defaults for the rules that it leaves out" {
     icing_max_temperature: 2,
     icing_min_humidity: 80,
     power_error_codes: [-999, -99, 9999],
+    recovery_minutes: 0,
   }
 }
 
@@ -42,7 +43,8 @@ test "each rule that's given replaces its default" {
   given = """
     12, "group_width": 0.25, "min_readings_per_group": 7, "min_total_hours": 500,
     "wake_reach_diameters": 45, "icing_max_temperature": -1.5, "icing_min_humidity": 92.25,
-    "reference_air_density": 1.1, "power_error_codes": [8888.888, -999999]}
+    "reference_air_density": 1.1, "power_error_codes": [8888.888, -999999],
+    "recovery_minutes": 1440}
     """
   expect Contract.from_json(source.replace("12}", given)).rules == Rules {
     guaranteed_percent: 97.5,
@@ -56,6 +58,7 @@ test "each rule that's given replaces its default" {
     icing_min_humidity: 92.25,
     reference_air_density: 1.1,
     power_error_codes: [8888.888, -999_999],
+    recovery_minutes: 1440,
   }
 }
 
@@ -78,6 +81,11 @@ test "a contract that can't be tested is refused" {
   expect refusal("97.5", "101").contains("rules.guaranteed_percent")
   expect refusal("12}", `12, "group_width": 0}`).contains("rules.group_width")
   expect refusal("12}", `12, "min_readings_per_group": 0}`).contains("rules.min_readings_per_group")
+}
+
+test "recovery is a whole number of minutes, up to a day" {
+  rule = "12, \"recovery_minutes\": {each("-1", "1441", "0.5")}}"
+  expect refusal("12}", rule).contains("rules.recovery_minutes")
 }
 
 test "a misspelled rule is refused" {

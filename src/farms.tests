@@ -95,6 +95,7 @@ fn draw_rules(edit rng: Rng, curve: Curve) -> Rules {
     icing_min_humidity: Percent.units(rng.between(0, 100_00)),
     reference_air_density: if rng.chance(0.5) { 0.5 + 1.5 * rng.float() } else { none },
     power_error_codes: List.filled_by(rng.below(4), _ => draw_error_code(edit rng, curve)),
+    recovery_minutes: if rng.chance(0.5) { 0 } else { rng.between(1, 30) },
   }
 }
 
