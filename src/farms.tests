@@ -12,12 +12,13 @@ import ./units {
 }
 import ./wakes { Turbine }
 
-pub data Farm { contract: Contract, readings: List<Reading> }
+pub data Farm { contract: Contract, readings: List<Reading>, log: List<Event>? }
 
 pub fn farm(seed: u64) -> Farm {
   var rng = random.new(seed)
   contract = draw_contract(edit rng)
-  Farm { contract, readings: draw_readings(edit rng, contract) }
+  readings = draw_readings(edit rng, contract)
+  Farm { contract, readings, log: if rng.chance(0.5) { draw_log(edit rng) } else { none } }
 }
 
 pub fn draw_readings(edit rng: Rng, contract: Contract) -> List<Reading> {

@@ -4,6 +4,7 @@ part proofs/guarantee
 import ./contract { Contract, Rules, Width }
 import ./duplicates { is_contradicted, is_original }
 import ./energy { AnnualEnergy, all_deliver, all_fall_short, annual_energy, is_energy_of }
+import ./events { Event }
 import ./groups {
   Group, annual_hours, group_number, group_samples, is_required, numbers_rise, samples_in,
   spans_curve,
@@ -26,9 +27,10 @@ pub data Assessment {
   fates: List<Fate>,  // One for each reading, in the same order.
 }
 
-// The readings may be in any order.
-pub fn assess(contract: Contract, readings: [Reading]) -> Assessment {
+// The readings may be in any order, and so may the log's events.
+pub fn assess(contract: Contract, readings: [Reading], log: List<Event>? = none) -> Assessment {
   spec rules = contract.rules
+  spec events = events_in(log)
 
   // Every reading is either excluded, or is in one group with its own values.
   claim result.fates.size == readings.size
@@ -61,7 +63,7 @@ pub fn assess(contract: Contract, readings: [Reading]) -> Assessment {
   // An exclusion gives the first reason that's true of the reading.
   claim every i in 0..readings.size {
     if result.fates[i] is :excluded(reason) {
-      is_reason_for(contract, result.sectors, readings, i, reason)
+      is_reason_for(contract, result.sectors, events, readings, i, reason)
     }
   }
 
@@ -93,7 +95,7 @@ pub fn assess(contract: Contract, readings: [Reading]) -> Assessment {
   // Good evidence isn't thrown away, and nothing else is used.
   claim every i in 0..readings.size {
     (result.fates[i] is :used(_))
-      == (is_original(readings, i) and is_usable(contract, result.sectors, readings[i]))
+      == (is_original(readings, i) and is_usable(contract, result.sectors, events, readings[i]))
   }
 
   // A period is used at most once, and never if any row says that it was slowed down.
@@ -101,6 +103,21 @@ pub fn assess(contract: Contract, readings: [Reading]) -> Assessment {
     every j in 0..readings.size {
       if result.fates[i] is :used(_) and readings[j].start == readings[i].start {
         readings[j].status != :slowdown and (j == i or result.fates[j] is :excluded(_))
+      }
+    }
+  }
+
+  // No instant of a used period is in one of the log's slowdowns, stops or icings, or is its start.
+  claim every i in 0..readings.size {
+    every event in events {
+      every instant: Moment {
+        if result.fates[i] is :used(_)
+            and event.kind != :logged
+            and event.applies_to(contract.turbine.name)
+            and 0s <= instant - readings[i].start < 10m {
+          instant < event.start
+            or (instant > event.start and event.end is some(end) and instant >= end)
+        }
       }
     }
   }
@@ -156,7 +173,7 @@ pub fn assess(contract: Contract, readings: [Reading]) -> Assessment {
 
   reach = contract.rules.wake_reach_diameters
   sectors = disturbed_sectors(contract.turbine, contract.neighbors, reach)
-  fates = screen(contract, sectors, readings)
+  fates = screen(contract, sectors, readings, events_in(log))
   groups = group_samples(contract, used_samples(fates))
 
   // Some group is always required, so a verdict never rests on no readings at all.
@@ -175,21 +192,30 @@ pub fn assess(contract: Contract, readings: [Reading]) -> Assessment {
   }
 }
 
+fn events_in(log: List<Event>?) -> [Event] {
+  if log is some(events) { events } else { [] }
+}
+
 // No less data would do. Whatever follows the first `had` readings, it can only give a verdict if
 // it has as many usable readings as were asked for, both in all and in each group.
-pub proof fn no_fewer_would_do(contract: Contract, readings: [Reading], had: Size) {
+pub proof fn no_fewer_would_do(
+  contract: Contract,
+  readings: [Reading],
+  log: List<Event>?,
+  had: Size,
+) {
   require had <= readings.size
 
   spec rules = contract.rules
 
-  claim if assess(contract, readings[..had]) returns earlier
-      and assess(contract, readings) returns later
+  claim if assess(contract, readings[..had], log) returns earlier
+      and assess(contract, readings, log) returns later
       and later.verdict is not :inconclusive {
     supplies_needs(rules, earlier, later.fates[had..])
   }
 
-  if assess(contract, readings[..had]) returns earlier
-      and assess(contract, readings) returns later
+  if assess(contract, readings[..had], log) returns earlier
+      and assess(contract, readings, log) returns later
       and later.verdict is not :inconclusive {
     prove earlier.sectors == later.sectors
     prove every i in 0..had {
@@ -204,20 +230,25 @@ pub proof fn no_fewer_would_do(contract: Contract, readings: [Reading], had: Siz
 }
 
 // The data that's asked for is enough, as long as it contradicts none of the first `had` readings.
-pub proof fn what_is_asked_for_is_enough(contract: Contract, readings: [Reading], had: Size) {
+pub proof fn what_is_asked_for_is_enough(
+  contract: Contract,
+  readings: [Reading],
+  log: List<Event>?,
+  had: Size,
+) {
   require had <= readings.size
   require every i in 0..had { not is_contradicted(readings[had..], readings[i]) }
 
   spec rules = contract.rules
 
-  claim if assess(contract, readings[..had]) returns earlier
-      and assess(contract, readings) returns later
+  claim if assess(contract, readings[..had], log) returns earlier
+      and assess(contract, readings, log) returns later
       and supplies_needs(rules, earlier, later.fates[had..]) {
     later.verdict is not :inconclusive
   }
 
-  if assess(contract, readings[..had]) returns earlier
-      and assess(contract, readings) returns later
+  if assess(contract, readings[..had], log) returns earlier
+      and assess(contract, readings, log) returns later
       and supplies_needs(rules, earlier, later.fates[had..]) {
     prove earlier.sectors == later.sectors
     prove every i in 0..had {

@@ -1,6 +1,7 @@
+import random
 import ./contract { Rules }
 import ./curve { Point }
-import ./farms { farm }
+import ./farms { draw_log, farm }
 import ./fixtures { clean_reading, small_contract, small_rules }
 import ./readings { Status }
 import ./units { Degrees, Kilowatts, Meters, MetersPerSecond, Power, Speed }
@@ -199,4 +200,33 @@ test "humidity from 0 to 1 gives the same assessment as none at all" (seed: u64)
   }
 
   expect assess(case.contract, as_fractions) == assess(case.contract, without)
+}
+
+test "a slowdown that's only in the log doesn't fail a turbine" {
+  slowed = List.filled_by(50, i => clean_reading(100 + i, 5, 0))
+  order = Event { turbine: "T1", kind: :slowdown, start: slowed[0].start + 9m, end: none, line: 2 }
+  expect verdict_for(campaign(100) + slowed) == :missed
+  expect assess(small_contract(), campaign(100) + slowed, [order]).verdict == :met
+}
+
+test "the log's order, its repeats and other turbines' rows change no fate" (seed: u64) {
+  case = farm(seed)
+  var rng = random.new(seed)
+  log = draw_log(edit rng)
+  others = draw_log(edit rng).map(event => Event { ..event, turbine: "T1" })
+  var mixed = log + log.filter(_ => rng.chance(0.3)) + others
+  rng.shuffle(edit mixed)
+  for i in 0..mixed.size { mixed[i].line = i + 2 }
+  expect assess(case.contract, case.readings, mixed).fates
+    == assess(case.contract, case.readings, log).fates
+}
+
+test "recovery doesn't follow a status" (seed: u64) {
+  case = farm(seed)
+  slow = Contract {
+    ..case.contract,
+    rules: Rules { ..case.contract.rules, recovery_minutes: 1440 },
+  }
+
+  expect assess(slow, case.readings, []).fates == assess(case.contract, case.readings).fates
 }

@@ -1,10 +1,12 @@
 // The rules in NOTES.md, worked out slowly for any contract. The model uses the library's types but
 // calls none of its functions, so keep it apart from them however alike they look.
 import random
+import unicode
 import ./contract { Contract }
 import ./curve { Point }
 import ./energy { AnnualEnergy }
-import ./farms { draw_readings, farm }
+import ./events { Event }
+import ./farms { draw_log, draw_readings, farm }
 import ./groups { Group }
 import ./guarantee { assess }
 import ./readings { Reading }
@@ -21,9 +23,11 @@ data Model {
   verdict: Verdict,
 }
 
-fn model(contract: Contract, readings: [Reading]) -> Model {
+fn model(contract: Contract, readings: [Reading], log: [Event]) -> Model {
   rules = contract.rules
-  fates = List.filled_by(readings.size, i => fate(contract, readings, i))
+  name = unicode.lower(unicode.trim(contract.turbine.name))
+  own = log.filter(event => event.turbine == "" or unicode.lower(event.turbine) == name)
+  fates = List.filled_by(readings.size, i => fate(contract, readings, own, i))
   samples = fates.filter_map(each => if each is :used(sample) { sample } else { none })
   groups = groups_of(contract, samples)
 
@@ -56,7 +60,7 @@ fn model(contract: Contract, readings: [Reading]) -> Model {
   }
 }
 
-fn fate(contract: Contract, readings: [Reading], i: Int) -> Fate {
+fn fate(contract: Contract, readings: [Reading], own: [Event], i: Int) -> Fate {
   rules = contract.rules
   reading = readings[i]
   if readings.any(other => other.start == reading.start and other != reading) {
@@ -64,9 +68,10 @@ fn fate(contract: Contract, readings: [Reading], i: Int) -> Fate {
   }
 
   if readings[..i].has(reading) { return :excluded(:repeat) }
-  if reading.status == :slowdown { return :excluded(:slowdown) }
-  if reading.status == :stopped { return :excluded(:stopped) }
-  if reading.status == :iced { return :excluded(:ice_reported) }
+  kinds = own.filter(event => touches(contract, event, reading)).map(event => event.kind)
+  if reading.status == :slowdown or kinds.has(:slowdown) { return :excluded(:slowdown) }
+  if reading.status == :stopped or kinds.has(:stopped) { return :excluded(:stopped) }
+  if reading.status == :iced or kinds.has(:iced) { return :excluded(:ice_reported) }
 
   values = (
     reading.status,
@@ -94,6 +99,13 @@ fn fate(contract: Contract, readings: [Reading], i: Int) -> Fate {
   if not (first <= speed.units <= last) { return :excluded(:beyond_curve) }
   promised = Kilowatts.units(promise(contract.power_curve, speed.units))
   :used(Sample { wind_speed: speed, power, promised })
+}
+
+// Either the event starts in the period, or the period starts in the event.
+fn touches(contract: Contract, event: Event, reading: Reading) -> Bool {
+  if reading.start <= event.start { return event.start - reading.start < 10m }
+  end = event.end else return true
+  reading.start - end < 1m * contract.rules.recovery_minutes
 }
 
 fn humidity_of(reading: Reading) -> Share? {
@@ -171,9 +183,9 @@ fn share_below(contract: Contract, speed: F64) -> F64 {
 
 fn rounded(number: F64) -> Int { number.round().to_int() else panic("it's finite") }
 
-fn expect_agreement(contract: Contract, readings: [Reading]) {
-  assessment = assess(contract, readings)
-  expected = model(contract, readings)
+fn expect_agreement(contract: Contract, readings: [Reading], log: List<Event>?) {
+  assessment = assess(contract, readings, log)
+  expected = model(contract, readings, log else [])
   expect assessment.fates == expected.fates
   expect assessment.groups == expected.groups
   expect assessment.energy == expected.energy
@@ -183,21 +195,22 @@ fn expect_agreement(contract: Contract, readings: [Reading]) {
 
 test "it agrees with the model on made-up farms" (seed: u64) {
   case = farm(seed)
-  expect_agreement(case.contract, case.readings)
+  expect_agreement(case.contract, case.readings, case.log)
 }
 
 // These contracts lean toward the ends of each range.
 test "it agrees with the model on any contract" (contract: Contract, seed: u64) {
   var rng = random.new(seed)
-  expect_agreement(contract, draw_readings(edit rng, contract))
+  readings = draw_readings(edit rng, contract)
+  expect_agreement(contract, readings, each(none, draw_log(edit rng)))
 }
 
 test "the made-up farms reach every verdict and every reason" {
   var verdicts = List<Verdict>(), fates = List<Fate>()
   for seed in 0..60 {
     case = farm(u64(seed))
-    expect_agreement(case.contract, case.readings)
-    assessment = assess(case.contract, case.readings)
+    expect_agreement(case.contract, case.readings, case.log)
+    assessment = assess(case.contract, case.readings, case.log)
     verdicts.push(assessment.verdict)
     fates.append(assessment.fates)
   }

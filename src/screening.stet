@@ -3,7 +3,9 @@ import ./air
 import ./contract { Contract, Rules }
 import ./curve { Curve, PromisedPower, promised_at }
 import ./duplicates { is_contradicted, is_original, standings }
+import ./events { Event }
 import ./readings { Reading }
+import ./timeline { Findings, Timeline, findings_for }
 import ./units { Power, Share, Speed, Temperature }
 import ./wakes { Sector }
 
@@ -27,11 +29,16 @@ pub table Reason    | label: Str {
 }
 
 // Returns the fate of each reading, in the same order.
-pub fn screen(contract: Contract, sectors: [Sector], readings: [Reading]) -> List<Fate> {
+pub fn screen(
+  contract: Contract,
+  sectors: [Sector],
+  readings: [Reading],
+  log: [Event] = [],
+) -> List<Fate> {
   claim result.size == readings.size
   claim every i in 0..readings.size {
     (result[i] is :used(_))
-      == (is_original(readings, i) and is_usable(contract, sectors, readings[i]))
+      == (is_original(readings, i) and is_usable(contract, sectors, log, readings[i]))
   }
 
   claim every i in 0..readings.size {
@@ -39,12 +46,13 @@ pub fn screen(contract: Contract, sectors: [Sector], readings: [Reading]) -> Lis
   }
 
   claim every i in 0..readings.size {
-    if result[i] is :excluded(reason) { is_reason_for(contract, sectors, readings, i, reason) }
+    if result[i] is :excluded(reason) { is_reason_for(contract, sectors, log, readings, i, reason) }
   }
 
   standing = standings(readings)
+  timeline = Timeline.of(contract, log)
   List.filled_by(readings.size, i => match standing[i] {
-    :original => screen_one(contract, sectors, readings[i])
+    :original => screen_one(contract, sectors, timeline.findings(readings[i].start), readings[i])
     :repeat => :excluded(:repeat)
     :conflicting => :excluded(:conflicting)
   })
@@ -63,7 +71,17 @@ pub fn count_excluded(fates: [Fate], reason: Reason) -> Int {
   fates.count(fate => fate == :excluded(reason))
 }
 
-pub spec fn is_usable(contract: Contract, sectors: [Sector], reading: Reading) -> Bool {
+pub spec fn is_usable(
+  contract: Contract,
+  sectors: [Sector],
+  log: [Event],
+  reading: Reading,
+) -> Bool {
+  findings_for(contract, log, reading.start).is_clear() and is_sound(contract, sectors, reading)
+}
+
+// There's nothing against it, unless that's in the log.
+spec fn is_sound(contract: Contract, sectors: [Sector], reading: Reading) -> Bool {
   is_undisturbed(contract.rules, sectors, reading)
     and reading.power is some(power)
     and is_within_limits(contract.power_curve, power)
@@ -86,6 +104,7 @@ pub spec fn is_undisturbed(rules: Rules, sectors: [Sector], reading: Reading) ->
 pub spec fn is_reason_for(
   contract: Contract,
   sectors: [Sector],
+  log: [Event],
   readings: [Reading],
   i: Int,
   reason: Reason,
@@ -93,28 +112,35 @@ pub spec fn is_reason_for(
   reading = readings.get(i) else return false
   if is_contradicted(readings, reading) { return reason == :conflicting }
   if not is_original(readings, i) { return reason == :repeat }
-  is_first_fault(contract, sectors, reading, reason)
+  is_first_fault(contract, sectors, findings_for(contract, log, reading.start), reading, reason)
 }
 
 spec fn is_first_fault(
   contract: Contract,
   sectors: [Sector],
+  found: Findings,
   reading: Reading,
   reason: Reason,
 ) -> Bool {
-  has_fault(contract, sectors, reading, reason) and every other: Reason {
-    if Int(other) < Int(reason) { not has_fault(contract, sectors, reading, other) }
+  has_fault(contract, sectors, found, reading, reason) and every other: Reason {
+    if Int(other) < Int(reason) { not has_fault(contract, sectors, found, reading, other) }
   }
 }
 
-spec fn has_fault(contract: Contract, sectors: [Sector], reading: Reading, reason: Reason) -> Bool {
+spec fn has_fault(
+  contract: Contract,
+  sectors: [Sector],
+  found: Findings,
+  reading: Reading,
+  reason: Reason,
+) -> Bool {
   rules = contract.rules
   speed = judged_speed(rules, reading)
   match reason {
     :conflicting | :repeat => false  // These depend on the other readings.
-    :slowdown => reading.status == :slowdown
-    :stopped => reading.status == :stopped
-    :ice_reported => reading.status == :iced
+    :slowdown => reading.status == :slowdown or found.is_slowed
+    :stopped => reading.status == :stopped or found.is_stopped
+    :ice_reported => reading.status == :iced or found.is_iced
     :missing_value => reading.status is none
       or speed is none
       or reading.wind_direction is none
@@ -157,18 +183,15 @@ pub spec fn is_sample_of(contract: Contract, reading: Reading, sample: Sample) -
     and promised_at(contract.power_curve, sample.wind_speed) == sample.promised
 }
 
-fn screen_one(contract: Contract, sectors: [Sector], reading: Reading) -> Fate {
-  claim (result is :used(_)) == is_usable(contract, sectors, reading)
+fn screen_one(contract: Contract, sectors: [Sector], found: Findings, reading: Reading) -> Fate {
+  claim (result is :used(_)) == (found.is_clear() and is_sound(contract, sectors, reading))
   claim if result is :used(sample) { is_sample_of(contract, reading, sample) }
-  claim if result is :excluded(reason) { is_first_fault(contract, sectors, reading, reason) }
+  claim if result is :excluded(reason) { is_first_fault(contract, sectors, found, reading, reason) }
 
-  status = reading.status else return :excluded(:missing_value)
-  match status {
-    :slowdown => return :excluded(:slowdown)
-    :stopped => return :excluded(:stopped)
-    :iced => return :excluded(:ice_reported)
-    :running => {}
-  }
+  if reading.status == :slowdown or found.is_slowed { return :excluded(:slowdown) }
+  if reading.status == :stopped or found.is_stopped { return :excluded(:stopped) }
+  if reading.status == :iced or found.is_iced { return :excluded(:ice_reported) }
+  if reading.status is none { return :excluded(:missing_value) }
 
   wind_speed = comparable_speed(contract.rules, reading) else return :excluded(:missing_value)
   direction = reading.wind_direction else return :excluded(:missing_value)

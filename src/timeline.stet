@@ -6,6 +6,8 @@ import ./spans { Span, SpanSet }
 
 pub data Findings { is_slowed: Bool, is_stopped: Bool, is_iced: Bool }
 
+pub spec fn Findings.is_clear(self) -> Bool { not (@is_slowed or @is_stopped or @is_iced) }
+
 pub spec fn findings_for(contract: Contract, log: [Event], start: PeriodStart) -> Findings {
   Findings {
     is_slowed: any event in log { reports(contract, event, :slowdown, start) },
