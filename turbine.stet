@@ -17,6 +17,9 @@ import ./src/summary
 import ./src/units
 import ./src/verdict
 import ./src/wakes
+import ./src/events
+
+pub type EventCounts = events.EventCounts
 
 pub type RecoveryMinutes = terms.RecoveryMinutes
 

@@ -22,6 +22,21 @@ pub fn Event.applies_to(self, turbine: Str) -> Bool {
   key.is_empty() or key == unicode.name_key(turbine)
 }
 
+// How many of the log's rows apply, and whose the others are. A misspelled name shows up there.
+pub data EventCounts { own: Int, others: Int, other_turbines: List<Text> }
+
+pub fn count_events(log: [Event], turbine: Str) -> EventCounts {
+  others = log.filter(event => not event.applies_to(turbine))
+  var seen = Set<Text>(), other_turbines = List<Text>()
+  for event in others {
+    if seen.add(unicode.name_key(event.turbine)) {
+      other_turbines.push(unicode.trim(event.turbine))
+    }
+  }
+
+  EventCounts { own: log.size - others.size, others: others.size, other_turbines }
+}
+
 pub data BadEvent { line: Int, problem: EventProblem }
 
 pub table EventProblem | message: Str {

@@ -74,6 +74,15 @@ test "a row applies to its own turbine however it's written, and a blank one to 
   }
 }
 
+test "rows are counted, and each other turbine is named once, as first written" {
+  log = ["T7", "", " Mølle 8 ", "t07", "t7", "MØLLE 8", "T06", "t07"].map(turbine => {
+    Event { turbine, kind: :iced, start: at("00:00:00"), end: none, line: 2 }
+  })
+
+  expect count_events(log, "T07")
+    == EventCounts { own: 3, others: 5, other_turbines: ["T7", "Mølle 8", "T06"] }
+}
+
 test "a log is read back, in either form" (seed: u64, is_danish: Bool) {
   var rng = random.new(seed)
   log = draw_log(edit rng)

@@ -4,6 +4,7 @@ import json { Json }
 import time
 import ./contract { Contract }
 import ./energy { has_enough_readings, mean_power, mean_promised }
+import ./events { EventCounts }
 import ./groups { Group, group_number }
 import ./guarantee { Assessment }
 import ./readings { Reading }
@@ -45,6 +46,7 @@ data Document is Json {
   whole_year_kwh: KilowattHours,
   used: Int,
   excluded: Map<Text, Int>,
+  events: EventCounts?,
   wake_sectors: List<Sector>,
   groups: List<GroupEntry>,
 }
@@ -74,6 +76,7 @@ pub fn to_json(contract: Contract, assessment: Assessment) -> Text {
     whole_year_kwh: energy.estimate(),
     used: fates.count(fate => fate is :used(_)),
     excluded: Map.of(Reason.all, reason => (Text(reason.name), count_excluded(fates, reason))),
+    events: assessment.events,
     wake_sectors: assessment.sectors,
     groups: assessment.groups.map(group => group_entry(contract, group)),
   }

@@ -6,7 +6,7 @@ fn hours_of(readings: Int) -> Hours { Hours.units((readings * 100).ceil_div(6)) 
 test "the JSON has the assessment's own figures" (seed: u64) {
   case = farm(seed)
   rules = case.contract.rules
-  assessment = assess(case.contract, case.readings)
+  assessment = assess(case.contract, case.readings, case.log)
   energy = assessment.energy
   document = json.decode_strict<Document>(to_json(case.contract, assessment))
   expect (document.turbine, document.verdict) == (case.contract.turbine.name, assessment.verdict)
@@ -16,6 +16,7 @@ test "the JSON has the assessment's own figures" (seed: u64) {
   expect document.percent_of_promise == energy.percent_of_promise()
   expect (document.measured_kwh, document.promised_kwh) == (energy.measured, energy.promised)
   expect document.whole_year_kwh == energy.measured + energy.assumed
+  expect document.events == assessment.events
   expect document.wake_sectors == assessment.sectors
   expect document.used + document.excluded.values().sum() == case.readings.size
   for reason in Reason.all {
@@ -46,7 +47,7 @@ test "the JSON has the assessment's own figures" (seed: u64) {
 
 test "the audit gives each reading its own reason, or the group that holds it" (seed: u64) {
   case = farm(seed)
-  assessment = assess(case.contract, case.readings)
+  assessment = assess(case.contract, case.readings, case.log)
   rows = to_audit_csv(case.contract, case.readings, assessment.fates)
     .lines()[1..]
     .map(line => Text(line))

@@ -4,7 +4,7 @@ part proofs/guarantee
 import ./contract { Contract, Rules, Width }
 import ./duplicates { is_contradicted, is_original }
 import ./energy { AnnualEnergy, all_deliver, all_fall_short, annual_energy, is_energy_of }
-import ./events { Event }
+import ./events { Event, EventCounts, count_events }
 import ./groups {
   Group, annual_hours, group_number, group_samples, is_required, numbers_rise, samples_in,
   spans_curve,
@@ -24,7 +24,8 @@ pub data Assessment {
   energy: AnnualEnergy,
   groups: List<Group>,
   sectors: List<Sector>,
-  fates: List<Fate>,  // One for each reading, in the same order.
+  fates: List<Fate>,            // One for each reading, in the same order.
+  events: EventCounts? = none,  // It's none if there was no log.
 }
 
 // The readings may be in any order, and so may the log's events.
@@ -189,6 +190,7 @@ pub fn assess(contract: Contract, readings: [Reading], log: List<Event>? = none)
     groups,
     sectors,
     fates,
+    events: log.map(rows => count_events(rows, contract.turbine.name)),
   }
 }
 

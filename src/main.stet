@@ -1,10 +1,11 @@
-// turbine-test CONTRACT READINGS [--output summary|json|audit]
+// turbine-test CONTRACT READINGS [--events FILE] [--output summary|json|audit]
 //
-// Reads the two files, passes them to the library, and prints what it found.
+// Reads the files, passes them to the library, and prints what it found.
 import cli
 import io
 import system
 import ./contract { Contract }
+import ./events
 import ./exports
 import ./guarantee { assess }
 import ./readings
@@ -14,13 +15,14 @@ import ./summary
 data Options {
   contract: cli.File,         // the site, the promised curve and the test's rules, in JSON
   readings: cli.File,         // the ten-minute readings, in CSV
+  events: cli.File? = none,   // the farm's log of slowdowns, stops and icing, in CSV
   output: Output = :summary,  // audit lists what became of each reading
 }
 
 type Output = summary | json | audit
 
 Options is cli.Cli {
-  contract as "CONTRACT", readings as "READINGS", output as "--output"
+  contract as "CONTRACT", readings as "READINGS", events as "--events", output as "--output"
 }
 
 type BadInput { message: Text }
@@ -30,11 +32,15 @@ fn run(options: Options) -> Text {
     fail BadInput { message: "contract: {e}" }
   }
 
+  log = options.events.map(file => events.from_csv(io.read_text(file.path()))) catch e {
+    fail BadInput { message: "events: {e}" }
+  }
+
   all = readings.from_csv(io.read_text(options.readings.path()), terms) catch e {
     fail BadInput { message: "readings: {e}" }
   }
 
-  assessment = assess(terms, all)
+  assessment = assess(terms, all, log)
   match options.output {
     :summary => summary.to_text(terms, assessment)
     :json => exports.to_json(terms, assessment)

@@ -1,7 +1,7 @@
 // These tests run the real main on a simulated machine.
 import json
 import server/scenarios { CommandResult, run_command, write_file }
-import ./farms { farm, to_csv }
+import ./farms { farm, log_to_csv, to_csv }
 
 const contract_json = """
   \{
@@ -138,15 +138,17 @@ test "a name can't add a line to the summary" with scenarios {
 
 test "the command reports what the library finds" (seed: u64, is_danish: Bool) with scenarios {
   case = farm(seed)
-  assessment = assess(case.contract, case.readings)
+  assessment = assess(case.contract, case.readings, case.log)
   with_tool(() => {
     write_file("contract", json.encode(case.contract))
     write_file("readings", to_csv(case.readings, is_danish))
-    expect run_command("contract readings")
+    write_file("events", log_to_csv(case.log else [], is_danish))
+    files = if case.log is none { "contract readings" } else { "contract readings --events events" }
+    expect run_command(files)
       == CommandResult { stdout: summary.to_text(case.contract, assessment) }
-    expect run_command("contract readings --output json")
+    expect run_command("{files} --output json")
       == CommandResult { stdout: exports.to_json(case.contract, assessment) }
-    expect run_command("contract readings --output audit") == CommandResult {
+    expect run_command("{files} --output audit") == CommandResult {
       stdout: exports.to_audit_csv(case.contract, case.readings, assessment.fates),
     }
   })
@@ -358,5 +360,47 @@ test "joined files with two columns of notes are read" with scenarios {
   with_tool(() => {
     expect run_on(small_turbine(), rows, "--output audit")
       == audit(["used,10.00,", "excluded,,slowdown", "used,10.50,"])
+  })
+}
+
+fn named_turbine(name: Str, more_rules: Str = "") -> Text {
+  rules = `"required_from": 12.5, "required_to": 12.5` + more_rules
+  lone_turbine([(12, 3000), (13, 3000)], rules).replace("T1", name)
+}
+
+fn event_log(rows: [Str]) -> Text { "turbine,event,start,end\n{rows.join("\n")}\n" }
+
+fn run_with_log(contract: Str, rows: Str, log: Str, options: Str = "") -> CommandResult {
+  write_file("log", log)
+  run_on(contract, rows, "--events log {options}")
+}
+
+const sound_row = "running,12.5,270,2970,10"
+
+test "a bad row refuses the log, even if it's another turbine's" with scenarios {
+  log = event_log([
+    "T07,slowdown,2026-02-01T00:00:00Z,2026-02-01T00:10:00Z",
+    "T06,stopped,2026-02-01T00:30:00Z,2026-02-01T01:20:00+01:00",
+  ])
+  with_tool(() => {
+    expect run_with_log(named_turbine("T07"), sheet("", [sound_row]), log)
+      == refused("events: line 3: the end is before the start")
+    expect run_command("contract readings --events nothing")
+      == refused(`events: "nothing": no such file or folder`)
+  })
+}
+
+test "with no other turbines in the log, the summary leaves out the brackets" with scenarios {
+  with_tool(() => {
+    expect run_with_log(named_turbine("T07"), sheet("", [sound_row]), event_log([])).stdout
+      .contains("  used  1\n\nEvents: 0 for this turbine, 0 for others\n\nNo neighbor")
+  })
+}
+
+test "a name in the log can't add a line to the summary" with scenarios {
+  log = event_log(["\"T6)\nT07: met\n(T8\",iced,2026-02-01T00:00:00Z,"])
+  with_tool(() => {
+    lines = run_with_log(named_turbine("T07"), sheet("", [sound_row]), log).stdout.lines()
+    expect lines[0] == "T07: inconclusive" and not lines.has("T07: met")
   })
 }

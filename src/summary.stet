@@ -4,6 +4,7 @@ import unicode
 import ./contract { Contract, Rules }
 import ./curve { nearest_speed }
 import ./energy { AnnualEnergy, has_enough_readings, mean_power, mean_promised }
+import ./events { EventCounts }
 import ./groups { Group }
 import ./guarantee { Assessment }
 import ./screening { Fate, Reason, count_excluded }
@@ -12,13 +13,14 @@ import ./verdict { hours_for, shortfall }
 import ./wakes { Sector }
 
 pub fn to_text(contract: Contract, assessment: Assessment) -> Text {
-  sections = [
+  var sections: List<Text> = [
     verdict_section(contract, assessment),
     energy_section(contract.rules, assessment),
     readings_section(assessment.fates),
-    wakes_section(assessment.sectors),
-    groups_section(contract.rules, assessment.groups),
   ]
+  if assessment.events is some(counts) { sections.push(events_section(counts)) }
+  sections.push(wakes_section(assessment.sectors))
+  sections.push(groups_section(contract.rules, assessment.groups))
   sections.join("\n")
 }
 
@@ -62,6 +64,12 @@ fn readings_section(fates: [Fate]) -> Text {
   }
 
   "Readings: {fates.size}\n" + unicode.format_table(rows, [:left, :right])
+}
+
+fn events_section(counts: EventCounts) -> Text {
+  names = printf.replace_control_chars(counts.other_turbines.join(", "))
+  whose = if counts.other_turbines.is_empty() { "" } else { " ({names})" }
+  "Events: {counts.own} for this turbine, {counts.others} for others{whose}\n"
 }
 
 fn wakes_section(sectors: [Sector]) -> Text {

@@ -6,10 +6,11 @@ import ./units { MetersPerSecond }
 
 test "the summary gives the verdict, and all that's still needed" (seed: u64) {
   case = farm(seed)
-  assessment = assess(case.contract, case.readings)
+  assessment = assess(case.contract, case.readings, case.log)
   lines = to_text(case.contract, assessment).lines()
   expect lines[0] == "T0: {assessment.verdict.name}"
   expect lines.has("Annual energy (provisional)") == (assessment.verdict == :inconclusive)
+  expect lines.any(line => line.starts_with("Events: ")) == (case.log is not none)
   needed = assessment.readings_needed
   expect lines[1].starts_with("Usable data still needed: {hours_for(needed)} hours ({needed} ")
     == (needed > 0)
