@@ -22,6 +22,11 @@ pub fn Event.applies_to(self, turbine: Str) -> Bool {
   key.is_empty() or key == unicode.name_key(turbine)
 }
 
+// Whether the log says when it's complete for this turbine.
+pub fn has_logged_span(log: [Event], turbine: Str) -> Bool {
+  log.any(event => event.kind == :logged and event.applies_to(turbine))
+}
+
 // How many of the log's rows apply, and whose the others are. A misspelled name shows up there.
 pub data EventCounts { own: Int, others: Int, other_turbines: List<Text> }
 

@@ -64,6 +64,7 @@ data GroupEntry {
 pub fn to_json(contract: Contract, assessment: Assessment) -> Text {
   energy = assessment.energy
   fates = assessment.fates
+  reasons = Reason.all.filter(reason => reason != :not_logged or assessment.events is not none)
   document = Document {
     turbine: contract.turbine.name,
     verdict: assessment.verdict,
@@ -75,7 +76,7 @@ pub fn to_json(contract: Contract, assessment: Assessment) -> Text {
     promised_kwh: energy.promised,
     whole_year_kwh: energy.estimate(),
     used: fates.count(fate => fate is :used(_)),
-    excluded: Map.of(Reason.all, reason => (Text(reason.name), count_excluded(fates, reason))),
+    excluded: Map.of(reasons, reason => (Text(reason.name), count_excluded(fates, reason))),
     events: assessment.events,
     wake_sectors: assessment.sectors,
     groups: assessment.groups.map(group => group_entry(contract, group)),

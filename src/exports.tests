@@ -20,7 +20,9 @@ test "the JSON has the assessment's own figures" (seed: u64) {
   expect document.wake_sectors == assessment.sectors
   expect document.used + document.excluded.values().sum() == case.readings.size
   for reason in Reason.all {
-    expect document.excluded[reason.name] == assessment.fates.count(f => f == :excluded(reason))
+    count = assessment.fates.count(fate => fate == :excluded(reason))
+    is_listed = reason != :not_logged or case.log is not none
+    expect document.excluded.get(reason.name) == if is_listed { count } else { none }
   }
 
   expect document.groups.size == assessment.groups.size

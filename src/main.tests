@@ -404,3 +404,74 @@ test "a name in the log can't add a line to the summary" with scenarios {
     expect lines[0] == "T07: inconclusive" and not lines.has("T07: met")
   })
 }
+
+test "with a log, the JSON has not_logged, and then the events" with scenarios {
+  log = event_log([
+    "T07,slowdown,2026-02-01T00:10:00Z,2026-02-01T00:30:00Z",
+    "T07,slowdown,2026-02-01T00:10:00Z,2026-02-01T00:30:00Z",
+    "T08,logged,2026-02-01T00:00:00Z,2026-02-01T00:10:00Z",
+  ])
+  expected = """
+    \{
+      "turbine": "T07",
+      "verdict": "inconclusive",
+      "hours_needed": 0.17,
+      "readings_needed": 1,
+      "guaranteed_percent": 97.00,
+      "measured_kwh": 0.00000,
+      "promised_kwh": 0.00000,
+      "whole_year_kwh": 1179540.00000,
+      "used": 2,
+      "excluded": \{
+        "conflicting": 0,
+        "repeat": 0,
+        "slowdown": 2,
+        "stopped": 0,
+        "ice_reported": 0,
+        "not_logged": 0,
+        "missing_value": 0,
+        "icing_weather": 0,
+        "wake": 0,
+        "implausible_power": 0,
+        "beyond_curve": 0
+      },
+      "events": \{
+        "own": 2,
+        "others": 1,
+        "other_turbines": [
+          "T08"
+        ]
+      },
+      "wake_sectors": [],
+      "groups": [
+        \{
+          "wind_speed": 12.00,
+          "is_required": false,
+          "annual_hours": 106.77,
+          "readings": 0,
+          "hours_needed": 0.00
+        },
+        \{
+          "wind_speed": 12.50,
+          "is_required": true,
+          "annual_hours": 196.46,
+          "readings": 2,
+          "hours_needed": 0.17
+        },
+        \{
+          "wind_speed": 13.00,
+          "is_required": false,
+          "annual_hours": 89.95,
+          "readings": 0,
+          "hours_needed": 0.00
+        }
+      ]
+    }
+
+    """
+  rows = sheet("", [sound_row, sound_row, sound_row, sound_row])
+  with_tool(() => {
+    expect run_with_log(named_turbine("T07"), rows, log, "--output json")
+      == CommandResult { stdout: expected }
+  })
+}

@@ -72,6 +72,7 @@ fn fate(contract: Contract, readings: [Reading], own: [Event], i: Int) -> Fate {
   if reading.status == :slowdown or kinds.has(:slowdown) { return :excluded(:slowdown) }
   if reading.status == :stopped or kinds.has(:stopped) { return :excluded(:stopped) }
   if reading.status == :iced or kinds.has(:iced) { return :excluded(:ice_reported) }
+  if is_outside_log(own, reading) { return :excluded(:not_logged) }
 
   values = (
     reading.status,
@@ -106,6 +107,18 @@ fn touches(contract: Contract, event: Event, reading: Reading) -> Bool {
   if reading.start <= event.start { return event.start - reading.start < 10m }
   end = event.end else return true
   reading.start - end < 1m * contract.rules.recovery_minutes
+}
+
+// A gap in the log would begin at the period's start, or where a logged span ends.
+fn is_outside_log(own: [Event], reading: Reading) -> Bool {
+  spans = own.filter(event => event.kind == :logged).map(event => {
+    (event.start, max(event.end else panic("a logged span ends"), event.start + 1us))
+  })
+
+  edges = [reading.start] + spans.map(span => span.1)
+  not spans.is_empty() and edges.any(edge => {
+    0s <= edge - reading.start < 10m and not spans.any(((start, end)) => start <= edge < end)
+  })
 }
 
 fn humidity_of(reading: Reading) -> Share? {

@@ -21,6 +21,7 @@ pub table Reason    | label: Str {
   slowdown          | "ordered slowdown"
   stopped           | "turbine stopped"
   ice_reported      | "ice reported"
+  not_logged        | "outside the event log"
   missing_value     | "missing or impossible value"
   icing_weather     | "icing weather"
   wake              | "turbine upwind"
@@ -141,6 +142,7 @@ spec fn has_fault(
     :slowdown => reading.status == :slowdown or found.is_slowed
     :stopped => reading.status == :stopped or found.is_stopped
     :ice_reported => reading.status == :iced or found.is_iced
+    :not_logged => found.is_unlogged
     :missing_value => reading.status is none
       or speed is none
       or reading.wind_direction is none
@@ -191,6 +193,7 @@ fn screen_one(contract: Contract, sectors: [Sector], found: Findings, reading: R
   if reading.status == :slowdown or found.is_slowed { return :excluded(:slowdown) }
   if reading.status == :stopped or found.is_stopped { return :excluded(:stopped) }
   if reading.status == :iced or found.is_iced { return :excluded(:ice_reported) }
+  if found.is_unlogged { return :excluded(:not_logged) }
   if reading.status is none { return :excluded(:missing_value) }
 
   wind_speed = comparable_speed(contract.rules, reading) else return :excluded(:missing_value)

@@ -1,32 +1,53 @@
 // What the event log says of the tested turbine in each period.
 import ./contract { Contract, Rules }
-import ./events { Event, EventKind }
+import ./events { Event, EventKind, has_logged_span }
 import ./readings { PeriodStart, period }
 import ./spans { Span, SpanSet }
 
-pub data Findings { is_slowed: Bool, is_stopped: Bool, is_iced: Bool }
+pub data Findings { is_slowed: Bool, is_stopped: Bool, is_iced: Bool, is_unlogged: Bool }
 
-pub spec fn Findings.is_clear(self) -> Bool { not (@is_slowed or @is_stopped or @is_iced) }
+pub spec fn Findings.is_clear(self) -> Bool {
+  not (@is_slowed or @is_stopped or @is_iced or @is_unlogged)
+}
 
 pub spec fn findings_for(contract: Contract, log: [Event], start: PeriodStart) -> Findings {
   Findings {
     is_slowed: any event in log { reports(contract, event, :slowdown, start) },
     is_stopped: any event in log { reports(contract, event, :stopped, start) },
     is_iced: any event in log { reports(contract, event, :iced, start) },
+    is_unlogged: (any event in log { is_own(contract, event, :logged) })
+      and any instant in start.micros()..start.micros() + 600_000_000 {
+        not any event in log { logs(contract, event, instant) }
+      },
   }
 }
 
 // The event is of that kind, and it or the recovery from it shares some time with the period.
 pub spec fn reports(contract: Contract, event: Event, kind: EventKind, start: PeriodStart) -> Bool {
   recovery = contract.rules.recovery_minutes * 60_000_000
-  event.kind == kind
-    and event.applies_to(contract.turbine.name)
+  is_own(contract, event, kind)
     and event.start.micros() < start.micros() + 600_000_000
     and (event.start >= start
       or not (event.end is some(end) and end.micros() + recovery <= start.micros()))
 }
 
-pub type Timeline { slowdowns: SpanSet, stops: SpanSet, icings: SpanSet }
+// The event says that the log is complete for that microsecond.
+pub spec fn logs(contract: Contract, event: Event, instant: Int) -> Bool {
+  is_own(contract, event, :logged)
+    and event.end is some(end)
+    and (instant == event.start.micros() or event.start.micros() < instant < end.micros())
+}
+
+spec fn is_own(contract: Contract, event: Event, kind: EventKind) -> Bool {
+  event.kind == kind and event.applies_to(contract.turbine.name)
+}
+
+pub type Timeline {
+  slowdowns: SpanSet,
+  stops: SpanSet,
+  icings: SpanSet,
+  logged: SpanSet?,  // It's none if the log doesn't say what it covers.
+}
 
 pub fn Timeline.of(contract: Contract, log: [Event]) -> Timeline {
   claim every start: PeriodStart { result.findings(start) == findings_for(contract, log, start) }
@@ -35,6 +56,11 @@ pub fn Timeline.of(contract: Contract, log: [Event]) -> Timeline {
     slowdowns: time_in(contract, log, :slowdown),
     stops: time_in(contract, log, :stopped),
     icings: time_in(contract, log, :iced),
+    logged: if has_logged_span(log, contract.turbine.name) {
+      time_in(contract, log, :logged)
+    } else {
+      none
+    },
   }
 }
 
@@ -44,6 +70,7 @@ pub fn Timeline.findings(self, start: PeriodStart) -> Findings {
     is_slowed: @slowdowns.touches(span),
     is_stopped: @stops.touches(span),
     is_iced: @icings.touches(span),
+    is_unlogged: @logged is some(logged) and not logged.covers(span),
   }
 }
 
@@ -55,7 +82,7 @@ fn time_in(contract: Contract, log: [Event], kind: EventKind) -> SpanSet {
 fn event_span(rules: Rules, event: Event) -> Span {
   start = event.start.micros()
   end = event.end else return Span { start, end: Int.max_value() }
-  recovery = 1m * rules.recovery_minutes
+  recovery = if event.kind is :logged { 0s } else { 1m * rules.recovery_minutes }
 
   // One that ends as it starts still includes that moment.
   Span { start, end: max(end.micros() + recovery.micros(), start + 1) }

@@ -51,3 +51,22 @@ test "each kind of event is found as itself, and only for its own turbine" {
   expect [found.is_slowed, found.is_stopped, found.is_iced]
     == [kind == :slowdown, kind == :stopped, kind == :iced].map(x => x and turbine != "T2")
 }
+
+// It has an x for each period of the first hour that's outside the log.
+fn unlogged(log: [Event]) -> Text {
+  findings = first_hour(log, each(0, 30))
+  findings.map(found => if found.is_unlogged { "x" } else { "." }).join("")
+}
+
+test "a period is logged only if the spans together cover all of it, with no recovery" {
+  first = logged_as(:logged, "00:00:01", "00:25:00")
+  expect unlogged([first]) == "x.xxxx"
+  expect unlogged([logged_as(:logged, "00:25:00", "00:49:59"), first]) == "x...xx"
+  expect unlogged([logged_as(:logged, "00:25:01", "00:50:00"), first]) == "x.x..x"
+  expect unlogged([logged_as(:logged, "00:10:00", "00:10:00")]) == "xxxxxx"
+}
+
+test "nothing is outside a log that has no logged span for this turbine" {
+  other = Event { ..logged_as(:logged, "00:00:00", "00:10:00"), turbine: "T2" }
+  expect unlogged([other, logged_as(:stopped, "00:00:00", "00:10:00")]) == "......"
+}
