@@ -36,7 +36,7 @@ fn run(options: Options) -> Text {
     fail BadInput { message: "events: {e}" }
   }
 
-  all = readings.from_csv(io.read_text(options.readings.path()), terms) catch e {
+  all = readings.from_csv(io.read_text(options.readings.path()), terms, log) catch e {
     fail BadInput { message: "readings: {e}" }
   }
 

@@ -475,3 +475,59 @@ test "with a log, the JSON has not_logged, and then the events" with scenarios {
       == CommandResult { stdout: expected }
   })
 }
+
+// Like `sheet`, but with no status column.
+fn unmarked_sheet(powers: [Str]) -> Text {
+  var text = "time,wind_speed,wind_direction,power,temperature\n"
+  for i, power in powers { text.add("{period_start(i)},12.5,270,{power},10\n") }
+  text
+}
+
+test "a log that's complete stands in for the status column" with scenarios {
+  rows = unmarked_sheet(["2970", "1500", "1500", "2970", "2970", "1500"])
+  log = event_log([
+    ",logged,2026-02-01T00:00:00Z,2026-02-01T00:50:00Z",
+    "T06,stopped,2026-02-01T00:00:00Z,",
+    "t07,slowdown,2026-02-01T00:12:00Z,2026-02-01T00:25:30Z",
+    "T7,iced,2026-02-01T00:30:00Z,2026-02-01T00:40:00Z",
+    "t06,iced,2026-02-01T00:00:00Z,2026-02-01T01:00:00Z",
+  ])
+  expected = """
+    T07: met
+
+    Annual energy
+      measured     583.5 MWh  in the groups with enough readings
+      promised     589.4 MWh  in the same groups
+      share           99.00%  97.00% is guaranteed
+      whole year  1173.6 MWh  if the other groups are as promised
+
+    Readings: 6
+      used                   3
+      ordered slowdown       2
+      outside the event log  1
+
+    Events: 2 for this turbine, 3 for others (T06, T7)
+
+    No neighbor is near enough to disturb the wind.
+
+      m/s  hours/year  readings  mean kW  promised kW
+    12.00      106.77         0        -            -  not required
+    12.50      196.46         3   2970.0       3000.0
+    13.00       89.95         0        -            -  not required
+
+    """
+  with_tool(() => {
+    expect run_with_log(named_turbine("T07"), rows, log) == CommandResult { stdout: expected }
+  })
+}
+
+test "a logged span under a misspelled name doesn't stand in for it" with scenarios {
+  log = event_log([
+    "T7,logged,2026-02-01T00:00:00Z,2026-02-01T01:00:00Z",
+    "T07,slowdown,2026-02-01T00:30:00Z,",
+  ])
+  with_tool(() => {
+    expect run_with_log(named_turbine("T07"), unmarked_sheet(["2970"]), log)
+      == refused("readings: there's no column called status")
+  })
+}

@@ -2,6 +2,7 @@
 import csv { DecimalMark }
 import time
 import ./contract { Contract }
+import ./events { Event, has_logged_span }
 import ./sheet { Heading, Row, RunawayQuote, read_rows }
 import ./units {
   Celsius, Degrees, Direction, Hectopascals, Kilowatts, MetersPerSecond, Percent, Power, Pressure,
@@ -45,10 +46,15 @@ pub BadRow is Shown {
 // gap in its reading. But a row whose time or status can't be understood fails the whole file,
 // since it may be the only record of a slowdown.
 //
-// With a contract, the file also has to have the columns that its rules need.
-pub fn from_csv(source: Str, contract: Contract? = none) -> List<Reading> {
+// With a contract, the file also has to have the columns that its rules need. It may lack `status`
+// only if the log says when it's complete for that contract's turbine.
+pub fn from_csv(
+  source: Str,
+  contract: Contract? = none,
+  log: List<Event>? = none,
+) -> List<Reading> {
   headings = Column.all.map(column => {
-    Heading { name: column.name, is_needed: is_needed(column, contract) }
+    Heading { name: column.name, is_needed: is_needed(column, contract, log) }
   })
 
   read_rows(source, headings, row => {
@@ -69,8 +75,11 @@ type Column =
   | pressure
 
 // No reading could be used without it, so the file mustn't pass for one that needs more hours.
-fn is_needed(column: Column, contract: Contract?) -> Bool {
+fn is_needed(column: Column, contract: Contract?, log: List<Event>?) -> Bool {
   match column {
+    :status => not (contract is some(terms)
+      and log is some(events)
+      and has_logged_span(events, terms.turbine.name))
     :humidity => false
     :pressure => contract is some(terms) and terms.rules.reference_air_density is not none
     else => true
@@ -84,7 +93,7 @@ fn to_reading(row: Row) -> Reading {
   start = time.parse(Column.time.cell(row)) else fail Problem.bad_time
   Reading {
     start: PeriodStart.of(start) else fail Problem.off_the_mark,
-    status: parse_status(Column.status.cell(row)),
+    status: parse_status(row.cell(Int(Column.status)) else "running"),
     wind_speed: parse_speed(Column.wind_speed.cell(row), row.mark),
     wind_direction: parse_direction(Column.wind_direction.cell(row), row.mark),
     power: parse_power(Column.power.cell(row), row.mark),

@@ -1,5 +1,6 @@
 import random
 import ./farms { farm, to_csv }
+import ./fixtures { small_contract }
 import ./sheet { MissingColumn }
 
 const header = "time,status,wind_speed,wind_direction,power,temperature,humidity\n"
@@ -64,6 +65,21 @@ test "columns are found by name, and humidity may be left out" {
     + "1500.5,2,2026-01-31T22:50:00Z,-1.5,270,8.25,running"
   expect from_csv(text) == [Reading { ..typical(), humidity: none }]
   expect from_csv(text.replace("status", "state")) fails MissingColumn { column: "status" }
+}
+
+fn logged_for(turbine: Str) -> Event {
+  Event { turbine, kind: :logged, start: Moment.epoch(), end: Moment.epoch() + 1h, line: 2 }
+}
+
+test "status may be left out only if a logged span applies, and a blank one is still a gap" {
+  text = header + "2026-01-31T22:50:00Z,,8.25,270,1500.5,-1.5,75"
+  without = text.replace("status", "note")
+  logged = logged_for(each("", "t1"))
+  expect from_csv(without, small_contract(), [logged]) == [typical()]
+  expect from_csv(text, small_contract(), [logged]) == [Reading { ..typical(), status: none }]
+
+  log: List<Event>? = each(none, [], [logged_for("T2"), Event { ..logged, kind: :slowdown }])
+  expect from_csv(without, small_contract(), log) fails MissingColumn { column: "status" }
 }
 
 test "an optional column isn't ignored for its capital letter" {
