@@ -1,6 +1,7 @@
 // Takes a contract and its readings to a verdict, and states what's proved of that.
 part proofs/guarantee
 
+import ./citations { event_lines, is_event_line }
 import ./contract { Contract, Rules, Width }
 import ./duplicates { is_contradicted, is_original }
 import ./energy { AnnualEnergy, all_deliver, all_fall_short, annual_energy, is_energy_of }
@@ -24,8 +25,9 @@ pub data Assessment {
   energy: AnnualEnergy,
   groups: List<Group>,
   sectors: List<Sector>,
-  fates: List<Fate>,            // One for each reading, in the same order.
-  events: EventCounts? = none,  // It's none if there was no log.
+  fates: List<Fate>,             // One for each reading, in the same order.
+  events: EventCounts? = none,   // It's none if there was no log.
+  event_lines: List<Int?> = [],  // With a log, the line that gives each reading's reason, if any.
 }
 
 // The readings may be in any order, and so may the log's events.
@@ -123,6 +125,14 @@ pub fn assess(contract: Contract, readings: [Reading], log: List<Event>? = none)
     }
   }
 
+  // With a log, each reading has the lowest line whose event gives its reason, or else none.
+  claim (result.events is none) == (log is none)
+  claim if log is not none {
+    result.event_lines.size == readings.size and every i in 0..readings.size {
+      is_event_line(contract, events, readings[i].start, result.fates[i], result.event_lines[i])
+    }
+  }
+
   // There's no pass or failure while a required wind speed has too few readings.
   claim (result.verdict is :inconclusive) == (result.readings_needed > 0)
   claim if result.verdict is not :inconclusive {
@@ -190,6 +200,7 @@ pub fn assess(contract: Contract, readings: [Reading], log: List<Event>? = none)
     groups,
     sectors,
     fates,
+    event_lines: if log is some(rows) { event_lines(contract, rows, readings, fates) } else { [] },
     events: log.map(rows => count_events(rows, contract.turbine.name)),
   }
 }

@@ -17,6 +17,7 @@ import ./wakes { Turbine }
 
 data Model {
   fates: List<Fate>,
+  event_lines: List<Int?>,
   groups: List<Group>,
   energy: AnnualEnergy,
   readings_needed: Int,
@@ -49,6 +50,7 @@ fn model(contract: Contract, readings: [Reading], log: [Event]) -> Model {
   is_met = measured * 100_00 >= promised * rules.guaranteed_percent.units
   Model {
     fates,
+    event_lines: List.filled_by(readings.size, i => line_for(contract, own, readings[i], fates[i])),
     groups,
     energy: AnnualEnergy {
       measured: KilowattHours.units(measured),
@@ -100,6 +102,13 @@ fn fate(contract: Contract, readings: [Reading], own: [Event], i: Int) -> Fate {
   if not (first <= speed.units <= last) { return :excluded(:beyond_curve) }
   promised = Kilowatts.units(promise(contract.power_curve, speed.units))
   :used(Sample { wind_speed: speed, power, promised })
+}
+
+fn line_for(contract: Contract, own: [Event], reading: Reading, outcome: Fate) -> Int? {
+  :excluded(reason) = outcome else return none
+  name = if reason == :ice_reported { "iced" } else { reason.name }
+  giving = own.filter(event => event.kind.name == name and touches(contract, event, reading))
+  giving.map(event => event.line).min()
 }
 
 // Either the event starts in the period, or the period starts in the event.
@@ -200,6 +209,7 @@ fn expect_agreement(contract: Contract, readings: [Reading], log: List<Event>?) 
   assessment = assess(contract, readings, log)
   expected = model(contract, readings, log else [])
   expect assessment.fates == expected.fates
+  expect assessment.event_lines == if log is none { [] } else { expected.event_lines }
   expect assessment.groups == expected.groups
   expect assessment.energy == expected.energy
   expect assessment.readings_needed == expected.readings_needed
@@ -215,7 +225,7 @@ test "it agrees with the model on made-up farms" (seed: u64) {
 test "it agrees with the model on any contract" (contract: Contract, seed: u64) {
   var rng = random.new(seed)
   readings = draw_readings(edit rng, contract)
-  expect_agreement(contract, readings, each(none, draw_log(edit rng)))
+  expect_agreement(contract, readings, each(none, draw_log(edit rng).reversed()))
 }
 
 test "the made-up farms reach every verdict and every reason" {

@@ -5,6 +5,8 @@ pub data Span { start: Int, end: Int } where start < end
 
 pub spec fn Span.includes(self, instant: Int) -> Bool { @start <= instant < @end }
 
+pub spec fn Span.overlaps(self, other: Span) -> Bool { @start < other.end and other.start < @end }
+
 // All the time that's in any of the spans that it was made from.
 pub type SpanSet { runs: List<Span> }
   claim are_apart(@runs)
@@ -59,4 +61,41 @@ pub fn SpanSet.covers(self, span: Span) -> Bool {
 
 fn SpanSet.first_run_ending_after(self, instant: Int) -> Span? {
   @runs.get(@runs.partition_point(run => run.end <= instant))
+}
+
+pub data Numbered { span: Span, number: Int }
+
+// For each of the periods, which have to be in order, finds the lowest number among the spans that
+// overlap it. Each span is looked at once, however many periods it lasts for.
+pub fn lowest_numbers(spans: [Numbered], periods: [Span]) -> List<Int?> {
+  require every i in 1..periods.size {
+    periods[i - 1].start <= periods[i].start and periods[i - 1].end <= periods[i].end
+  }
+
+  claim result.size == periods.size
+  claim every i in 0..periods.size { is_lowest_number(spans, periods[i], result[i]) }
+
+  sorted = spans.sorted_by(each => each.span.start)
+  var begun = Heap<Numbered>(), next = 0, numbers = List<Int?>()
+  for period in periods {
+    while next < sorted.size and sorted[next].span.start < period.end {
+      begun.push(sorted[next], is_lower)
+      next += 1
+    }
+
+    while begun.peek() is some(lowest) and lowest.span.end <= period.start { begun.pop(is_lower) }
+    numbers.push(begun.peek()?.number)
+  }
+
+  numbers
+}
+
+fn is_lower(a: Numbered, b: Numbered) -> Bool { a.number < b.number }
+
+pub spec fn is_lowest_number(spans: [Numbered], period: Span, found: Int?) -> Bool {
+  number = found else return not any each in spans { each.span.overlaps(period) }
+  (any each in spans { each.span.overlaps(period) and each.number == number })
+    and every each in spans {
+      if each.span.overlaps(period) { number <= each.number }
+    }
 }

@@ -30,3 +30,15 @@ test "it agrees with a look at each instant" (draws: List<Draw>, asked: Draw) {
   expect SpanSet.of(spans).touches(period) == included.has(true)
   expect SpanSet.of(spans).covers(period) == not included.has(false)
 }
+
+test "each period gets the lowest number that overlaps it" (
+  draws: List<(Draw, u8)>,
+  starts: List<Small>,
+) {
+  spans = draws.map(((draw, number)) => Numbered { span: draw.span(), number })
+  periods = starts.sorted().map(start => span(start, start + 3))
+  expect lowest_numbers(spans, periods) == periods.map(period => {
+    near = spans.filter(other => other.span.start < period.end and period.start < other.span.end)
+    near.map(other => other.number).min()
+  })
+}

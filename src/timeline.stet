@@ -2,7 +2,7 @@
 import ./contract { Contract, Rules }
 import ./events { Event, EventKind, has_logged_span }
 import ./readings { PeriodStart, period }
-import ./spans { Span, SpanSet }
+import ./spans { Numbered, Span, SpanSet, lowest_numbers }
 
 pub data Findings { is_slowed: Bool, is_stopped: Bool, is_iced: Bool, is_unlogged: Bool }
 
@@ -74,9 +74,50 @@ pub fn Timeline.findings(self, start: PeriodStart) -> Findings {
   }
 }
 
+// For each of the periods, finds the lowest line of the log that reports that kind of event in it.
+pub fn lowest_lines(
+  contract: Contract,
+  log: [Event],
+  kind: EventKind,
+  starts: [PeriodStart],
+) -> Map<Moment, Int?> {
+  require kind != :logged
+
+  claim every start in starts {
+    result.get(start) is some(line) and is_lowest_line(contract, log, kind, start, line)
+  }
+
+  spans = own_events(contract, log, kind).map(event => {
+    Numbered { span: event_span(contract.rules, event), number: event.line }
+  })
+
+  sorted = starts.sorted()
+  numbers = lowest_numbers(spans, sorted.map(period_span))
+  var lines = Map<Moment, Int?>()
+  for at, start in sorted { lines[start] = numbers[at] }
+  lines
+}
+
+pub spec fn is_lowest_line(
+  contract: Contract,
+  log: [Event],
+  kind: EventKind,
+  start: PeriodStart,
+  found: Int?,
+) -> Bool {
+  line = found else return not any event in log { reports(contract, event, kind, start) }
+  (any event in log { reports(contract, event, kind, start) and event.line == line })
+    and every event in log {
+      if reports(contract, event, kind, start) { line <= event.line }
+    }
+}
+
 fn time_in(contract: Contract, log: [Event], kind: EventKind) -> SpanSet {
-  own = log.filter(event => event.kind == kind and event.applies_to(contract.turbine.name))
-  SpanSet.of(own.map(event => event_span(contract.rules, event)))
+  SpanSet.of(own_events(contract, log, kind).map(event => event_span(contract.rules, event)))
+}
+
+fn own_events(contract: Contract, log: [Event], kind: EventKind) -> List<Event> {
+  log.filter(event => event.kind == kind and event.applies_to(contract.turbine.name))
 }
 
 fn event_span(rules: Rules, event: Event) -> Span {
