@@ -109,5 +109,5 @@ pub fn summary_json(contract: Contract, assessment: Assessment) -> Text {
 pub fn audit_csv(contract: Contract, readings: [Reading], assessment: Assessment) -> Text {
   require readings.size == assessment.fates.size
 
-  exports.to_audit_csv(contract, readings, assessment.fates)
+  exports.to_audit_csv(contract, readings, assessment)
 }

@@ -8,26 +8,30 @@ import ./events { EventCounts }
 import ./groups { Group, group_number }
 import ./guarantee { Assessment }
 import ./readings { Reading }
-import ./screening { Fate, Reason, count_excluded }
+import ./screening { Reason, count_excluded }
 import ./units { Hours, KilowattHours, Kilowatts, MetersPerSecond, Percent }
 import ./verdict { Verdict, hours_for, shortfall }
 import ./wakes { Sector }
 
 // Lists what became of each reading, in the order that they were given.
-pub fn to_audit_csv(contract: Contract, readings: [Reading], fates: [Fate]) -> Text {
-  require readings.size == fates.size
+pub fn to_audit_csv(contract: Contract, readings: [Reading], assessment: Assessment) -> Text {
+  require readings.size == assessment.fates.size
 
   width = contract.rules.group_width
+  has_log = assessment.events is not none
+  columns = if has_log { 5 } else { 4 }
   var sheet = csv.Writer.for_programs(',', line_ending: :lf)
-  sheet.write_row(["time", "fate", "group", "reason"])
+  header: List<Text> = ["time", "fate", "group", "reason", "event_line"]
+  sheet.write_row(header[..columns])
   for i, reading in readings {
     start = time.Timestamp.of(reading.start).format_fixed(0)
-    match fates[i] {
+    line: Text = if has_log and assessment.event_lines[i] is some(number) { "{number}" } else { "" }
+    match assessment.fates[i] {
       :used(sample) => {
         center = width * group_number(width, sample.wind_speed)
-        sheet.write_row([start, "used", "{center}", ""])
+        sheet.write_row([start, "used", "{center}", "", line][..columns])
       }
-      :excluded(reason) => sheet.write_row([start, "excluded", "", reason.name])
+      :excluded(reason) => sheet.write_row([start, "excluded", "", reason.name, line][..columns])
     }
   }
 

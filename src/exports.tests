@@ -50,19 +50,22 @@ test "the JSON has the assessment's own figures" (seed: u64) {
 test "the audit gives each reading its own reason, or the group that holds it" (seed: u64) {
   case = farm(seed)
   assessment = assess(case.contract, case.readings, case.log)
-  rows = to_audit_csv(case.contract, case.readings, assessment.fates)
-    .lines()[1..]
-    .map(line => Text(line))
+  rows = to_audit_csv(case.contract, case.readings, assessment).lines()[1..].map(line => Text(line))
   expect rows.size == case.readings.size
   for i, row in rows {
     (start, rest) = row.cut(',')
     expect time.parse(start) == case.readings[i].start
+    var ending = ""
+    if case.log is not none {
+      ending = if assessment.event_lines[i] is some(line) { ",{line}" } else { "," }
+    }
+
     match assessment.fates[i] {
-      :excluded(reason) => expect rest == "excluded,,{reason.name}"
+      :excluded(reason) => expect rest == "excluded,,{reason.name}{ending}"
       :used(sample) => {
         group =
           assessment.groups.first_where(each => each.samples.has(sample)) else panic("it's used")
-        expect rest == "used,{group.center},"
+        expect rest == "used,{group.center},{ending}"
       }
     }
   }

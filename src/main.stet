@@ -44,7 +44,7 @@ fn run(options: Options) -> Text {
   match options.output {
     :summary => summary.to_text(terms, assessment)
     :json => exports.to_json(terms, assessment)
-    :audit => exports.to_audit_csv(terms, all, assessment.fates)
+    :audit => exports.to_audit_csv(terms, all, assessment)
   }
 }
 

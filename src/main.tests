@@ -148,9 +148,8 @@ test "the command reports what the library finds" (seed: u64, is_danish: Bool) w
       == CommandResult { stdout: summary.to_text(case.contract, assessment) }
     expect run_command("{files} --output json")
       == CommandResult { stdout: exports.to_json(case.contract, assessment) }
-    expect run_command("{files} --output audit") == CommandResult {
-      stdout: exports.to_audit_csv(case.contract, case.readings, assessment.fates),
-    }
+    expect run_command("{files} --output audit")
+      == CommandResult { stdout: exports.to_audit_csv(case.contract, case.readings, assessment) }
   })
 }
 
@@ -529,5 +528,126 @@ test "a logged span under a misspelled name doesn't stand in for it" with scenar
   with_tool(() => {
     expect run_with_log(named_turbine("T07"), unmarked_sheet(["2970"]), log)
       == refused("readings: there's no column called status")
+  })
+}
+
+// Like `audit`, but each fate ends with its line of the log.
+fn audit_with_lines(fates: [Str]) -> CommandResult {
+  CommandResult { stdout: audit(fates).stdout.replace("reason\n", "reason,event_line\n") }
+}
+
+test "an event excludes each period that it touches, even for a second" with scenarios {
+  rows = sheet("", [sound_row; 9])
+  log = event_log([
+    "T07,slowdown,2026-02-01T00:09:59Z,2026-02-01T00:20:00Z",
+    "T07,stopped,2026-02-01T01:30:00+01:00,2026-02-01T01:40:01+01:00",
+    "T07,iced,2026-02-01T01:00:00Z,2026-02-01T01:00:00Z",
+    ",slowdown,2026-02-01T01:20:00Z,",
+  ])
+  expected = audit_with_lines([
+    "excluded,,slowdown,2",
+    "excluded,,slowdown,2",
+    "used,12.50,,",
+    "excluded,,stopped,3",
+    "excluded,,stopped,3",
+    "used,12.50,,",
+    "excluded,,ice_reported,4",
+    "used,12.50,,",
+    "excluded,,slowdown,5",
+  ])
+  with_tool(() => {
+    expect run_with_log(named_turbine("T07"), rows, log, "--output audit") == expected
+  })
+}
+
+test "the audit gives the first reason, and the lowest line that gives it" with scenarios {
+  rows = """
+    time,status,wind_speed,wind_direction,power,temperature
+    2026-02-01T00:00:00Z,stopped,12.5,270,0,10
+    2026-02-01T00:10:00Z,slowdown,12.5,270,1500,10
+    2026-02-01T00:20:00Z,,12.5,270,1500,10
+    2026-02-01T00:30:00Z,running,12.5,270,9999,10
+    2026-02-01T00:30:00Z,running,12.5,270,9999,10
+    2026-02-01T00:40:00Z,running,12.5,270,1500,10
+    2026-02-01T00:40:00Z,slowdown,12.5,270,1500,10
+    2026-02-01T00:50:00Z,iced,12.5,270,900,10
+    2026-02-01T01:00:00Z,,12.5,270,2970,10
+    2026-02-01T01:10:00Z,running,12.5,270,2970,10
+
+    """
+  log = event_log([
+    "T07,iced,2026-02-01T00:00:00Z,2026-02-01T01:00:00Z",
+    "T07,stopped,2026-02-01T00:10:00Z,2026-02-01T00:30:00Z",
+    "",
+    "T07,slowdown,2026-02-01T00:05:00Z,2026-02-01T00:06:00Z",
+    "T07,slowdown,2026-02-01T00:00:00Z,2026-02-01T00:10:00Z",
+    "T07,slowdown,2026-02-01T00:30:00Z,2026-02-01T00:50:00Z",
+  ])
+  audit_text = """
+    time,fate,group,reason,event_line
+    2026-02-01T00:00:00Z,excluded,,slowdown,5
+    2026-02-01T00:10:00Z,excluded,,slowdown,
+    2026-02-01T00:20:00Z,excluded,,stopped,3
+    2026-02-01T00:30:00Z,excluded,,slowdown,7
+    2026-02-01T00:30:00Z,excluded,,repeat,
+    2026-02-01T00:40:00Z,excluded,,conflicting,
+    2026-02-01T00:40:00Z,excluded,,conflicting,
+    2026-02-01T00:50:00Z,excluded,,ice_reported,2
+    2026-02-01T01:00:00Z,excluded,,missing_value,
+    2026-02-01T01:10:00Z,used,12.50,,
+
+    """
+  expected = CommandResult { stdout: audit_text }
+  with_tool(() => {
+    expect run_with_log(named_turbine("T07"), rows, log, "--output audit") == expected
+  })
+}
+
+test "recovery follows the log's events, but not a status or a logged span" with scenarios {
+  contract = named_turbine("T07", `, "recovery_minutes": 15`)
+  rows = sheet("", [sound_row; 9]).replace("01:00:00Z,running", "01:00:00Z,slowdown")
+  log = event_log([
+    "T07,stopped,2026-01-31T23:00:00Z,2026-01-31T23:55:00Z",
+    "T07,slowdown,2026-02-01T00:20:00Z,2026-02-01T00:25:01Z",
+    "T07,logged,2026-01-31T00:00:00Z,2026-02-01T01:20:00Z",
+  ])
+  expected = audit_with_lines([
+    "excluded,,stopped,2",
+    "used,12.50,,",
+    "excluded,,slowdown,3",
+    "excluded,,slowdown,3",
+    "excluded,,slowdown,3",
+    "used,12.50,,",
+    "excluded,,slowdown,",
+    "used,12.50,,",
+    "excluded,,not_logged,",
+  ])
+  with_tool(() => {
+    expect run_with_log(contract, rows, log, "--output audit") == expected
+  })
+}
+
+test "a Danish log's joined exports cover what they cover together" with scenarios {
+  rows = unmarked_sheet(["2970", "2970", "2970", "2970", "2970", "", "1500"])
+  log = """
+    Start;End;Event;Turbine;Note
+    2026-02-01T00:00:01Z;2026-02-01T00:25:00Z;Logged; MØLLE 7 ;first export
+    Start;End;Event;Turbine;Note
+    2026-02-01T00:25:00Z;2026-02-01T00:49:59Z;logged;;second export
+    2026-02-01T00:00:00Z;2026-02-01T02:00:00Z;logged;Mølle 8;
+    2026-02-01T01:05:00Z;2026-02-01T01:06:00Z;SLOWDOWN;mølle 7;grid
+
+    """
+  expected = audit_with_lines([
+    "excluded,,not_logged,",
+    "used,12.50,,",
+    "used,12.50,,",
+    "used,12.50,,",
+    "excluded,,not_logged,",
+    "excluded,,not_logged,",
+    "excluded,,slowdown,6",
+  ])
+  with_tool(() => {
+    expect run_with_log(named_turbine("Mølle 7"), rows, log, "--output audit") == expected
   })
 }
