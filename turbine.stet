@@ -7,6 +7,7 @@ import ./src/air
 import ./src/contract as terms
 import ./src/curve
 import ./src/energy
+import ./src/events
 import ./src/exports
 import ./src/groups
 import ./src/guarantee
@@ -17,11 +18,6 @@ import ./src/summary
 import ./src/units
 import ./src/verdict
 import ./src/wakes
-import ./src/events
-
-pub type EventCounts = events.EventCounts
-
-pub type RecoveryMinutes = terms.RecoveryMinutes
 
 // What goes in. `Contract.from_json` reads a contract.
 pub type Contract = terms.Contract
@@ -32,6 +28,8 @@ pub type Curve = curve.Curve
 pub type Point = curve.Point
 pub type Reading = rows.Reading
 pub type Status = rows.Status
+pub type Event = events.Event
+pub type EventKind = events.EventKind
 
 // What comes out.
 pub type Assessment = guarantee.Assessment
@@ -42,11 +40,14 @@ pub type Sector = wakes.Sector
 pub type Fate = screening.Fate
 pub type Sample = screening.Sample
 pub type Reason = screening.Reason
+pub type EventCounts = events.EventCounts
 
-// Why a file of readings is refused.
+// Why a file of readings or events is refused.
 pub type MissingColumn = sheet.MissingColumn
 pub type BadRow = rows.BadRow
 pub type Problem = rows.Problem
+pub type BadEvent = events.BadEvent
+pub type EventProblem = events.EventProblem
 
 // The units of their fields.
 pub type Celsius = units.Celsius
@@ -66,6 +67,7 @@ pub type AnnualHours = groups.AnnualHours
 pub type PeriodStart = rows.PeriodStart
 pub type MinHours = terms.MinHours
 pub type MinReadings = terms.MinReadings
+pub type RecoveryMinutes = terms.RecoveryMinutes
 pub type Scale = terms.Scale
 pub type Shape = terms.Shape
 pub type Width = terms.Width
@@ -79,16 +81,25 @@ pub type Coordinate = wakes.Coordinate
 pub type Diameter = wakes.Diameter
 pub type Reach = wakes.Reach
 
-// Returns one reading for each row, in the file's order. Pass the contract that they're for, so
-// that a file is refused if it lacks a column that the rules need, as the command refuses it.
-pub fn readings_from_csv(text: Str, contract: Contract? = none) -> List<Reading>
-    fails MissingColumn | BadRow | csv.ParseError | csv.RecordError {
-  rows.from_csv(text, contract)
+// Returns one event for each row of the farm's log, whichever turbine it's for.
+pub fn events_from_csv(text: Str) -> List<Event> fails MissingColumn | BadEvent | csv.ParseError {
+  events.from_csv(text)
 }
 
-// The readings may be in any order.
-pub fn assess(contract: Contract, readings: [Reading]) -> Assessment {
-  guarantee.assess(contract, readings)
+// Returns one reading for each row, in the file's order. Pass the contract that they're for, so
+// that a file is refused if it lacks a column that the rules need, as the command refuses it. To
+// let it lack `status`, also pass the log that they'll be assessed with.
+pub fn readings_from_csv(
+  text: Str,
+  contract: Contract? = none,
+  log: List<Event>? = none,
+) -> List<Reading> fails MissingColumn | BadRow | csv.ParseError | csv.RecordError {
+  rows.from_csv(text, contract, log)
+}
+
+// The readings may be in any order, and so may the log's events.
+pub fn assess(contract: Contract, readings: [Reading], log: List<Event>? = none) -> Assessment {
+  guarantee.assess(contract, readings, log)
 }
 
 // How many more readings this group has to have.

@@ -12,11 +12,19 @@ import farm/turbine { Contract, Reading, Rules }
 
 const contract_json: Str = embed "contract.json"
 const readings_csv: Str = embed "readings.csv"
+const events_csv: Str = embed "events.csv"
 
 fn main() {
   contract = Contract.from_json(contract_json)
   readings = turbine.readings_from_csv(readings_csv, contract)
-  assessment = turbine.assess(contract, readings)
+  print_outputs(contract, readings, turbine.assess(contract, readings))
+
+  log = turbine.events_from_csv(events_csv)
+  unmarked = turbine.readings_from_csv(readings_csv.replace("status", "note"), contract, log)
+  print_outputs(contract, unmarked, turbine.assess(contract, unmarked, log))
+}
+
+fn print_outputs(contract: Contract, readings: [Reading], assessment: turbine.Assessment) {
   Console.print(turbine.summary_text(contract, assessment).trim_end())
   Console.print(turbine.summary_json(contract, assessment).trim_end())
   Console.print(turbine.audit_csv(contract, readings, assessment).trim_end())
@@ -50,11 +58,26 @@ test "a contract and readings can be made in code, and what's still needed can b
   expect assessment.groups.map(group => turbine.shortfall(rules, group)) == [3, 0, 0]
 }
 
+test "a log can be made in code" {
+  contract = Contract.from_json(contract_json)
+  readings = turbine.readings_from_csv(readings_csv, contract)
+  start = readings[0].start
+  order = turbine.Event { turbine: "t07", kind: :slowdown, start, end: start + 1s, line: 41 }
+  assessment = turbine.assess(contract, readings, [order])
+  expect (assessment.fates[0], assessment.event_lines[0]) == (:excluded(:slowdown), 41)
+  expect assessment.events?.own == 1
+}
+
 test "a file's faults can be told apart" {
   expect turbine.readings_from_csv("") fails turbine.MissingColumn { column: "time" }
   expect turbine.readings_from_csv(readings_csv.replace("running", "on")) fails turbine.BadRow {
     problem: :bad_status,
     ..,
+  }
+
+  expect turbine.events_from_csv(events_csv.replace("iced", "icy")) fails turbine.BadEvent {
+    line: 4,
+    problem: :bad_event,
   }
 }
 
@@ -68,11 +91,21 @@ END
 
 cp "$root/example/contract.json" src/
 python3 "$root/example/simulate.py" 7 0.94 > src/readings.csv
+sed 1s/status/note/ src/readings.csv > unmarked.csv
+cat > src/events.csv <<'END'
+turbine,event,start,end
+,logged,2026-01-01T00:00:00Z,2026-01-07T00:00:00Z
+T07,slowdown,2026-01-02T22:05:00Z,2026-01-03T06:00:00Z
+T06,iced,2026-01-04T00:00:00Z,
+END
 stet test
 
 # Whatever the command prints, a caller can have too.
 for output in summary json audit; do
   "$PROGRAM" src/contract.json src/readings.csv --output "$output"
 done > expected
+for output in summary json audit; do
+  "$PROGRAM" src/contract.json unmarked.csv --events src/events.csv --output "$output"
+done >> expected
 stet run > got
 diff expected got
