@@ -46,6 +46,12 @@ pub spec fn is_event_line(
 }
 
 fn excluded_as(reason: Reason, readings: [Reading], fates: [Fate]) -> List<PeriodStart> {
+  require readings.size == fates.size
+
+  claim every i in 0..readings.size {
+    if fates[i] == :excluded(reason) { result.has(readings[i].start) }
+  }
+
   var starts = List<PeriodStart>()
   for i, reading in readings {
     if fates[i] == :excluded(reason) { starts.push(reading.start) }

@@ -14,6 +14,7 @@ import ./readings { Reading }
 import ./screening {
   Fate, Sample, is_reason_for, is_sample_of, is_undisturbed, is_usable, screen, used_samples,
 }
+import ./timeline { has_own_rows_of, same_rows_give_same_findings }
 import ./verdict {
   Verdict, fewest_readings, has_enough_evidence, judge, readings_needed, shortfall,
 }
@@ -207,6 +208,37 @@ pub fn assess(contract: Contract, readings: [Reading], log: List<Event>? = none)
 
 fn events_in(log: List<Event>?) -> [Event] {
   if log is some(events) { events } else { [] }
+}
+
+// Two logs give the same fates if they have the same rows for this turbine, in whatever order and
+// however often.
+pub proof fn only_own_rows_matter(
+  contract: Contract,
+  readings: [Reading],
+  log: List<Event>?,
+  other: List<Event>?,
+) {
+  require has_own_rows_of(contract, events_in(log), events_in(other))
+  require has_own_rows_of(contract, events_in(other), events_in(log))
+
+  claim if assess(contract, readings, log) returns first
+      and assess(contract, readings, other) returns second {
+    first.fates == second.fates
+  }
+
+  if assess(contract, readings, log) returns first
+      and assess(contract, readings, other) returns second {
+    prove first.sectors == second.sectors
+    same_rows_give_same_fates(
+      contract,
+      first.sectors,
+      events_in(log),
+      events_in(other),
+      readings,
+      first.fates,
+      second.fates,
+    )
+  }
 }
 
 // No less data would do. Whatever follows the first `had` readings, it can only give a verdict if

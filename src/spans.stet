@@ -77,17 +77,39 @@ pub fn lowest_numbers(spans: [Numbered], periods: [Span]) -> List<Int?> {
 
   sorted = spans.sorted_by(each => each.span.start)
   var begun = Heap<Numbered>(), next = 0, numbers = List<Int?>()
-  for period in periods {
+  for at, period in periods {
+    invariant numbers.size == at and 0 <= next <= sorted.size and is_heap(begun.items(), is_lower)
+    invariant every i in 0..at { is_lowest_number(spans, periods[i], numbers[i]) }
+    invariant if at < periods.size {
+      holds_begun(begun.items(), spans, sorted[..next], periods[at])
+    }
+
     while next < sorted.size and sorted[next].span.start < period.end {
+      invariant 0 <= next <= sorted.size and is_heap(begun.items(), is_lower)
+      invariant holds_begun(begun.items(), spans, sorted[..next], period)
+
       begun.push(sorted[next], is_lower)
       next += 1
     }
 
-    while begun.peek() is some(lowest) and lowest.span.end <= period.start { begun.pop(is_lower) }
+    while begun.peek() is some(lowest) and lowest.span.end <= period.start {
+      invariant is_heap(begun.items(), is_lower)
+      invariant holds_begun(begun.items(), spans, sorted[..next], period)
+
+      begun.pop(is_lower)
+    }
+
+    prove is_lowest_number(spans, period, begun.peek()?.number)
     numbers.push(begun.peek()?.number)
   }
 
   numbers
+}
+
+// The heap has only spans that begin before the period ends, and any that it has dropped are over.
+spec fn holds_begun(heap: [Numbered], spans: [Numbered], seen: [Numbered], period: Span) -> Bool {
+  (every each in heap { spans.has(each) and each.span.start < period.end })
+    and every each in seen { heap.has(each) or each.span.end <= period.start }
 }
 
 fn is_lower(a: Numbered, b: Numbered) -> Bool { a.number < b.number }

@@ -1,8 +1,10 @@
 // What the event log says of the tested turbine in each period.
+part proofs/timeline
+
 import ./contract { Contract, Rules }
 import ./events { Event, EventKind, has_logged_span }
 import ./readings { PeriodStart, period }
-import ./spans { Numbered, Span, SpanSet, lowest_numbers }
+import ./spans { Numbered, Span, SpanSet, is_lowest_number, lowest_numbers }
 
 pub data Findings { is_slowed: Bool, is_stopped: Bool, is_iced: Bool, is_unlogged: Bool }
 
@@ -87,14 +89,21 @@ pub fn lowest_lines(
     result.get(start) is some(line) and is_lowest_line(contract, log, kind, start, line)
   }
 
-  spans = own_events(contract, log, kind).map(event => {
-    Numbered { span: event_span(contract.rules, event), number: event.line }
-  })
-
+  spans = own_events(contract, log, kind).map(event => numbered(contract.rules, event))
+  prove are_spans_of(contract, log, kind, spans)
   sorted = starts.sorted()
   numbers = lowest_numbers(spans, sorted.map(period_span))
   var lines = Map<Moment, Int?>()
-  for at, start in sorted { lines[start] = numbers[at] }
+  for at, start in sorted {
+    invariant every i in 0..at {
+      lines.get(sorted[i]) is some(line) and is_lowest_line(contract, log, kind, sorted[i], line)
+    }
+
+    prove is_lowest_number(spans, period_span(start), numbers[at])
+    proof numbers_are_lines(contract, log, kind, spans, start, numbers[at])
+    lines[start] = numbers[at]
+  }
+
   lines
 }
 
@@ -113,11 +122,51 @@ pub spec fn is_lowest_line(
 }
 
 fn time_in(contract: Contract, log: [Event], kind: EventKind) -> SpanSet {
-  SpanSet.of(own_events(contract, log, kind).map(event => event_span(contract.rules, event)))
+  claim every instant: Int {
+    result.includes(instant) == any event in log {
+      is_own(contract, event, kind) and event_span(contract.rules, event).includes(instant)
+    }
+  }
+
+  claim every start: PeriodStart {
+    if kind != :logged {
+      result.touches(period_span(start))
+        == any event in log { reports(contract, event, kind, start) }
+    }
+  }
+
+  claim every instant: Int {
+    if kind == :logged {
+      result.includes(instant) == any event in log { logs(contract, event, instant) }
+    }
+  }
+
+  set = SpanSet.of(own_events(contract, log, kind).map(event => event_span(contract.rules, event)))
+  prove every start: PeriodStart {
+    every event in log {
+      if kind != :logged and reports(contract, event, kind, start) {
+        set.touches(period_span(start))
+      }
+    }
+  } by {
+    prove event_span(contract.rules, event).includes(max(event.start.micros(), start.micros()))
+    prove set.includes(max(event.start.micros(), start.micros()))
+  }
+
+  set
 }
 
 fn own_events(contract: Contract, log: [Event], kind: EventKind) -> List<Event> {
+  claim every event in result { log.has(event) and is_own(contract, event, kind) }
+  claim every event in log {
+    if is_own(contract, event, kind) { result.has(event) }
+  }
+
   log.filter(event => event.kind == kind and event.applies_to(contract.turbine.name))
+}
+
+fn numbered(rules: Rules, event: Event) -> Numbered {
+  Numbered { span: event_span(rules, event), number: event.line }
 }
 
 fn event_span(rules: Rules, event: Event) -> Span {
@@ -131,4 +180,27 @@ fn event_span(rules: Rules, event: Event) -> Span {
 
 fn period_span(start: PeriodStart) -> Span {
   Span { start: start.micros(), end: start.micros() + period.micros() }
+}
+
+// Each row of `other` that applies is somewhere in `log`, on whatever line.
+pub spec fn has_own_rows_of(contract: Contract, log: [Event], other: [Event]) -> Bool {
+  every event in other {
+    if event.applies_to(contract.turbine.name) {
+      any twin in log {
+        (twin.turbine, twin.kind, twin.start, twin.end)
+          == (event.turbine, event.kind, event.start, event.end)
+      }
+    }
+  }
+}
+
+pub proof fn same_rows_give_same_findings(
+  contract: Contract,
+  log: [Event],
+  other: [Event],
+  start: PeriodStart,
+) {
+  require has_own_rows_of(contract, log, other), has_own_rows_of(contract, other, log)
+
+  claim findings_for(contract, log, start) == findings_for(contract, other, start)
 }

@@ -156,3 +156,42 @@ proof fn added_fates_fill_groups(rules: Rules, earlier: Assessment, later: Asses
 
   counts_follow_fates(width, 0, later.fates[..had], earlier.fates)
 }
+
+// This is what `assess` claims of the fates.
+spec fn are_fates_for(
+  contract: Contract,
+  sectors: [Sector],
+  log: [Event],
+  readings: [Reading],
+  fates: [Fate],
+) -> Bool {
+  fates.size == readings.size and every i in 0..readings.size {
+    is_used = is_original(readings, i) and is_usable(contract, sectors, log, readings[i])
+    match fates[i] {
+      :used(sample) => is_used and is_sample_of(contract, readings[i], sample)
+      :excluded(reason) =>
+        not is_used and is_reason_for(contract, sectors, log, readings, i, reason)
+    }
+  }
+}
+
+// Those claims leave room for only one fate, once it's known what the log says of the period.
+proof fn same_rows_give_same_fates(
+  contract: Contract,
+  sectors: [Sector],
+  log: [Event],
+  other: [Event],
+  readings: [Reading],
+  first: [Fate],
+  second: [Fate],
+) {
+  require has_own_rows_of(contract, log, other), has_own_rows_of(contract, other, log)
+  require are_fates_for(contract, sectors, log, readings, first)
+  require are_fates_for(contract, sectors, other, readings, second)
+
+  claim first == second
+
+  prove every i in 0..readings.size { first[i] == second[i] } by {
+    same_rows_give_same_findings(contract, log, other, readings[i].start)
+  }
+}
