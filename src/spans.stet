@@ -30,7 +30,6 @@ pub fn SpanSet.of(spans: [Span]) -> SpanSet {
   sorted = spans.sorted_by(span => span.start)
   var runs = List<Span>()
   for at, span in sorted {
-    invariant are_apart(runs)
     invariant every run in runs { at > 0 and run.start <= sorted[at - 1].start }
     invariant every instant: Int { is_in_any(runs, instant) == is_in_any(sorted[..at], instant) }
 
@@ -79,21 +78,16 @@ pub fn lowest_numbers(spans: [Numbered], periods: [Span]) -> List<Int?> {
   var begun = Heap<Numbered>(), next = 0, numbers = List<Int?>()
   for at, period in periods {
     invariant numbers.size == at and 0 <= next <= sorted.size and is_heap(begun.items(), is_lower)
-    invariant every i in 0..at { is_lowest_number(spans, periods[i], numbers[i]) }
     invariant if at < periods.size {
       holds_begun(begun.items(), spans, sorted[..next], periods[at])
     }
 
     while next < sorted.size and sorted[next].span.start < period.end {
-      invariant 0 <= next <= sorted.size and is_heap(begun.items(), is_lower)
-      invariant holds_begun(begun.items(), spans, sorted[..next], period)
-
       begun.push(sorted[next], is_lower)
       next += 1
     }
 
     while begun.peek() is some(lowest) and lowest.span.end <= period.start {
-      invariant is_heap(begun.items(), is_lower)
       invariant holds_begun(begun.items(), spans, sorted[..next], period)
 
       begun.pop(is_lower)

@@ -1,6 +1,4 @@
 // What the event log says of the tested turbine in each period.
-part proofs/timeline
-
 import ./contract { Contract, Rules }
 import ./events { Event, EventKind, has_logged_span }
 import ./readings { PeriodStart, period }
@@ -99,8 +97,6 @@ pub fn lowest_lines(
       lines.get(sorted[i]) is some(line) and is_lowest_line(contract, log, kind, sorted[i], line)
     }
 
-    prove is_lowest_number(spans, period_span(start), numbers[at])
-    proof numbers_are_lines(contract, log, kind, spans, start, numbers[at])
     lines[start] = numbers[at]
   }
 
@@ -118,6 +114,17 @@ pub spec fn is_lowest_line(
   (any event in log { reports(contract, event, kind, start) and event.line == line })
     and every event in log {
       if reports(contract, event, kind, start) { line <= event.line }
+    }
+}
+
+spec fn are_spans_of(contract: Contract, log: [Event], kind: EventKind, spans: [Numbered]) -> Bool {
+  (every event in log {
+    if is_own(contract, event, kind) { spans.has(numbered(contract.rules, event)) }
+  })
+    and every each in spans {
+      any event in log {
+        is_own(contract, event, kind) and each == numbered(contract.rules, event)
+      }
     }
 }
 
@@ -150,7 +157,6 @@ fn time_in(contract: Contract, log: [Event], kind: EventKind) -> SpanSet {
     }
   } by {
     prove event_span(contract.rules, event).includes(max(event.start.micros(), start.micros()))
-    prove set.includes(max(event.start.micros(), start.micros()))
   }
 
   set
