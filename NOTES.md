@@ -75,7 +75,8 @@
 - An unreadable time, an unknown or blank event, an end before its start or a `logged` with no end
   refuses the log, with the line, whichever turbine it's for.
 - A row applies if its turbine is blank or is the tested one. Names are compared without capitals or the
-  spaces around them, and Å is the same whether it's one character or two. Other rows change no fate.
+  spaces around them, and Å is the same whether it's one character or two. A byte order mark before a
+  name isn't part of it. Other rows change no fate.
 - An event includes its start but not its end. One that ends as it starts still includes that moment.
   Recovery is added to the end as it's written, so ten minutes after such an event at 01:00 are over at
   01:10. It isn't added to a `logged` span, or to a `status`.

@@ -1,7 +1,7 @@
 // The farm's log of slowdowns, stops and icing, and the CSV file that it comes in.
 import time
 import unicode
-import ./sheet { Heading, Row, RunawayQuote, read_rows }
+import ./sheet { Heading, Row, RunawayQuote, byte_order_mark, read_rows }
 
 // `logged` isn't something that happened, but a span for which the log is complete.
 pub type EventKind = slowdown | stopped | iced | logged
@@ -78,7 +78,10 @@ fn to_event(row: Row) -> Event {
   end = parse_end(Column.end.cell(row))
   if end is some(moment) and moment < start { fail EventProblem.ends_before_start }
   if end is none and kind is :logged { fail EventProblem.logged_without_end }
-  Event { turbine: unicode.trim(Column.turbine.cell(row)), kind, start, end, line: row.line }
+
+  // An export that's joined on without its header may begin with a mark, which can't be seen.
+  turbine = unicode.trim(Column.turbine.cell(row).trim_prefix(byte_order_mark))
+  Event { turbine, kind, start, end, line: row.line }
 }
 
 fn parse_end(cell: Str) -> Moment? {

@@ -43,6 +43,11 @@ test "joined Danish exports are read, and a note's lines are counted" {
   expect from_csv(danish + row + ";;\r\n" + danish + row) == [first, Event { ..first, line: 6 }]
 }
 
+test "a byte order mark before a row doesn't give it to another turbine" {
+  turbine = each("T07", "")
+  expect from_csv(header + "\u{feff}{turbine},slowdown,2026-02-01T00:00:00Z,")[0].turbine == turbine
+}
+
 test "a row that can't be understood refuses the log, whichever turbine it's for" {
   (row, problem): (Str, EventProblem) = each(
     ("slowdown,2026-02-01 00:00,", :bad_start),

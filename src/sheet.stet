@@ -66,7 +66,7 @@ fn tidied(source: Str) -> Text {
   text
 }
 
-const byte_order_mark = "\u{feff}"
+pub const byte_order_mark = "\u{feff}"
 const spaces_and_separators = ascii_set(" \t,;|")
 
 // Returns where each heading is in the header. Capitals don't matter, or a column headed Pressure
