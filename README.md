@@ -22,7 +22,7 @@ place of 7, it's `missed`.
 
 `--output json` prints the same for programs, and `--output audit` prints a CSV of what became of each
 reading. The exit code is 0 for any verdict, 2 for bad input, and 3 if the output was lost (141 if
-it went to a pipe that was closed).
+it went to a pipe that was closed). `--events FILE` adds [the farm's event log](#the-event-log).
 
 ### The contract
 See [example/contract.json](example/contract.json). Positions and diameters are in meters on a flat
@@ -40,6 +40,7 @@ The curve has to promise some power between `required_from` and `required_to`.
 | `icing_max_temperature`, `icing_min_humidity` | 2, 80 | Air this cold (°C) and humid (%) counts as icing |
 | `reference_air_density` | none | In kg/m³. If it's given, wind speeds are corrected to it |
 | `power_error_codes` | `[-999, -99, 9999]` | What the logger writes for a failed meter, in kW with up to three decimals |
+| `recovery_minutes` | 0 | Up to 1440. It's added to the end of each slowdown, stop and icing in the event log |
 
 A contract's list of error codes replaces the default, and may be empty. A code that isn't listed can
 still pass for power, if it's from -5% to 150% of the curve's highest point.
@@ -52,11 +53,34 @@ joined end to end.
 | Column | Holds |
 |-|-|
 | `time` | The period's start, with its offset, as in `2026-01-31T23:50:00+01:00` |
-| `status` | `running`, `slowdown` (ordered), `iced` or `stopped` |
+| `status` | `running`, `slowdown` (ordered), `iced` or `stopped`. It may be left out if a `logged` row of the event log applies |
 | `wind_speed`, `power`, `temperature` | Means in m/s, kW and °C |
 | `wind_direction` | Where the wind comes from, in degrees clockwise from the map's north |
 | `humidity` | In %. It's optional, and 1 or less counts as not recorded. Without it, cold air counts as icing, and the density is that of dry air |
 | `pressure` | In hPa at hub height. With `reference_air_density`, a file without this column is refused |
+
+### The event log
+With `--events FILE`, slowdowns, stops and icing are taken from the farm's log as well as from
+`status`. It's a CSV that's read like the readings. Its rows may overlap, and be in any order.
+
+    turbine,event,start,end
+    ,logged,2026-01-01T00:00:00+01:00,2026-02-01T00:00:00+01:00
+    T07,slowdown,2026-01-02T22:05:00+01:00,2026-01-03T06:00:00+01:00
+
+| Column | Holds |
+|-|-|
+| `turbine` | Its name, with or without capitals, or blank for the whole farm |
+| `event` | `slowdown`, `stopped`, `iced`, or `logged` for a span for which the log is complete |
+| `start`, `end` | Times as in the readings, but at any moment. A blank `end` means still going on, which a `logged` can't be |
+
+A period that shares any time with a slowdown, stop or icing is excluded. If any `logged` row applies,
+so is a period that those rows don't wholly cover, as `not_logged`.
+
+The audit then has a column `event_line`, with the lowest line of the log that gives the reason. The
+summary and the JSON count the log's rows, and name the other turbines. Check those names, since a
+misspelled row counts as another turbine's:
+
+    Events: 3 for this turbine, 4 for others (T06, T7)
 
 ### As a library
 In your own Stet project, run `stet add DIR farm/turbine`, where DIR is this folder. The library
@@ -73,21 +97,33 @@ pub fn describe(contract_json: Str, readings_csv: Str) -> Text {
 }
 ```
 
+For a log, call `events_from_csv(text)` or make a list of `Event`s, each with the `line` that the audit
+should give for it. Pass that log to both `readings_from_csv(text, contract, log)` and
+`assess(contract, readings, log)`. A `match` that names every `Reason` needs an arm for `:not_logged`.
+
 ## What's proved
-These hold for every contract and list of readings for which `assess` returns. The claims are in
+These hold for every contract, list of readings and log for which `assess` returns. The claims are in
 [src/guarantee.stet](src/guarantee.stet), and on the functions that they name. They take the
-readings as true: an unmarked slowdown, a wrong unit or an error code that isn't listed can still
-give the wrong verdict.
+readings and the log as true: a slowdown that's in neither, a wrong unit or an error code that isn't
+listed can still give the wrong verdict. Telling by its name whether a row of the log applies is only
+tested.
 
 - Every reading is either excluded, with the first reason that's true of it, or counted in exactly one
   group: the one for its wind speed. No period is used twice.
 - A period is never used if any of its rows says that it was an ordered slowdown.
+- A period is never used if a slowdown, stop or icing that applies touches it, even for a microsecond,
+  or if the recovery from one does.
+- A period is outside the log exactly when some `logged` row applies, and some moment of the period is
+  in no such row.
+- Neither the order of the log's rows, nor giving one twice, nor another turbine's rows change any
+  reading's fate or reason.
+- An exclusion's line is the lowest whose event gives its reason. If no event does, it has none.
 - A listed error code never counts as power, for or against the turbine.
 - Cold air is used only if its recorded humidity is above 1% and below the contract's icing limit.
 - A reading is used exactly when the turbine was running, outside icing weather and every wake sector,
-  the values that it needs are there, its wind is within the curve, its power is from -5% to 150% of
-  the curve's highest point and isn't a listed code, and it neither repeats an earlier reading nor
-  contradicts another.
+  the log doesn't exclude its period, the values that it needs are there, its wind is within the curve,
+  its power is from -5% to 150% of the curve's highest point and isn't a listed code, and it neither
+  repeats an earlier reading nor contradicts another.
 - Every neighbor within the contract's reach has a wake sector, and there are no other sectors.
   Where a sector's edges lie is only tested.
 - A used reading keeps its own power, and is compared with the line between the curve's two points
@@ -102,28 +138,32 @@ give the wrong verdict.
   promised. When a share is shown, it's on the same side of the guarantee as the verdict.
 - The data that's asked for is enough: that many more used readings give a verdict, if each group gets
   what it lacks and no new row contradicts an old one. No fewer would do, in all or in any group,
-  whatever rows are added. In hours, it's rounded up to the next hundredth.
+  whatever readings are added. Both are for the same log. In hours, it's rounded up to the next
+  hundredth.
 - A turbine that gives the guaranteed share of its promise in every used reading is never failed. One
   that's two watts or more short of that share in every used reading is never passed. One that's short
   by less can pass, since the means are rounded in the maker's favor.
 
 ## What's only tested
-Besides the three formulas above: reading the two files, passing them to `assess`, all that's printed,
-and that nothing panics. Overflows and indexes that the compiler couldn't rule out are checked at run
-time, and would stop the program. A contract's own conditions, such as that its curve promises some
-power, are checked as it's read or made.
+Besides the three formulas and the names above: reading the files, when `status` may be left out,
+passing them to `assess`, counting the log's rows, all that's printed, and that nothing panics.
+Overflows and indexes that the compiler couldn't rule out are checked at run time, and would stop the
+program. A contract's or an event's own conditions, such as that the curve promises some power, are
+checked as it's read or made.
 
 - `assess` is compared with an exact model, on generated contracts with many neighbors, curves that
-  fall and every rule varied. The model has the same formulas, so it can't show that they're the
-  standard's.
+  fall and every rule varied, with and without a log. The model has the same formulas, so it can't
+  show that they're the standard's.
 - Generated farms are written out as files and run through the command. Its three outputs are checked
   against the assessment.
 - Files are read with stray quotes, blank rows, repeated headers, extra columns, capitals in the header
   and numbers in many forms. No row or number may be lost without the file being refused.
-- A file is refused for lacking a column exactly if no reading could be used without it.
+- Without a log, a file is refused for lacking a column exactly if no reading could be used without it.
 - On curves that are zero in places, a contract is accepted exactly if it fails a turbine that gives
   nothing at every required speed.
 - The library is added to another project, where it has to give the command's three outputs.
 - The built command runs on up to ten years of readings from simulated turbines whose true performance
   is known. They work out moist air's density by another formula. No real turbine's data has been
   tried.
+- Those ten years are run with logs of 100,000 events, short and long, and every row of the audit is
+  checked. Such a run takes about a second.
