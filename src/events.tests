@@ -99,6 +99,11 @@ test "ditto marks for the turbine don't hide a row" {
   expect refusal(header + row + row) == "line 2: a quote runs on into the next row"
 }
 
+test "a quote that runs on from the header doesn't hide the only row" {
+  text = "turbine,event,start,end,\"note\nT07\",iced,2026-02-01T00:00:00Z,,note"
+  expect refusal(text) == "line 1: a quote runs on into the next row"
+}
+
 test "no event is lost, wherever two stray quotes fall" (seed: u64) {
   var rng = random.new(seed)
   log = draw_log(edit rng).first_items(4)

@@ -155,6 +155,12 @@ test "ditto marks in a column of notes don't hide a row" {
   expect refusal(text) == "line 2: a quote runs on into the next row"
 }
 
+test "a quote that runs on from the header doesn't hide the only row" {
+  text = "status,time,wind_speed,wind_direction,power,temperature,\"note\n"
+    + "running\",2026-01-31T22:50:00Z,8,270,1,5,note"
+  expect refusal(text) == "line 1: a quote runs on into the next row"
+}
+
 // The header and some of a farm's rows, cell by cell, with a column of notes somewhere among them.
 fn sheet_with_notes(
   edit rng: random.Rng,

@@ -31,8 +31,9 @@ pub fn read_rows<T: Owned, E>(
   mark: DecimalMark = if separator == ';' { :comma } else { :point }
   var rows = csv.reader(text, separator), parsed = List<T>()
   header = if rows.next() { copy rows.row } else { List<Text>() }
-  check_quotes(header, separator, rows.line)
-  positions = find_columns(header, rows.line, headings)
+  header_line = rows.line
+  check_quotes(header, separator, header_line)
+  positions = find_columns(header, header_line, headings)
   while rows.next() {
     if rows.row.size != header.size {
       fail csv.ParseError { line: rows.line, kind: :wrong_cell_count }
@@ -42,6 +43,14 @@ pub fn read_rows<T: Owned, E>(
     if rows.row.all(cell => cell.is_blank()) { continue }  // Its blank cells were in quotes.
     if rows.row == header { continue }                     // Another export begins here.
     parsed.push(parse(Row { line: rows.line, mark, cells: rows.row, positions }))
+  }
+
+  // A quote may run from the header into the last row, whose other cells then pass for headings.
+  // From any other row, it leaves the next one too short.
+  if parsed.is_empty()
+      and header.any(cell => cell.has('\n'))
+      and header.any(cell => is_time(cell)) {
+    fail RunawayQuote { line: header_line }
   }
 
   parsed
@@ -91,9 +100,9 @@ fn check_quotes(cells: [Text], separator: csv.Separator, line: Int) {
   for cell in cells {
     if not cell.has('\n') { continue }
     for text in cell.lines() {
-      if text.split(separator).any(piece => time.parse(piece.trim()) is not none) {
-        fail RunawayQuote { line }
-      }
+      if text.split(separator).any(piece => is_time(piece)) { fail RunawayQuote { line } }
     }
   }
 }
+
+fn is_time(cell: Str) -> Bool { time.parse(cell.trim()) is not none }
