@@ -1,9 +1,12 @@
 # Notes
 
 ## Open questions
-- **Should the first `recovery_minutes` of a logged span be excluded?** A log that's complete from
-  midnight needn't list a stop that ended at 23:55, though the turbine is still recovering from it. The
-  ticket only asks that a period be covered, so those readings are used.
+- **Should a gap that's marked `slowdown` or `iced` still cost its period?** The ticket on gaps says that
+  the other rows are judged as if the gaps weren't there. But that gap may be the only record of the
+  order or the ice, and rules 2 and 3 outrank the ticket. So a reading that would be used beside such a
+  gap stays `conflicting`. If the mark is wrong, delete that gap.
+- **Should a gap that's marked `stopped` cost its period too?** No rule below says so, so it doesn't, and
+  a fetched reading that says `running` is used. If the turbine did stop, that counts against it.
 
 ## Rules that must always hold
 1. Every reading is either used once or excluded with a reason. No ten minutes are counted twice.
@@ -19,11 +22,21 @@
 10. A period that the log's slowdown, stop or icing touches, even for a second, is never used.
 11. Neither the order of the log's rows nor giving one twice changes any reading's fate or reason.
 12. Rules 1 to 9 hold with a log too.
+13. A gap, which is a row with no measurement, is never used.
+14. Where the gaps come in the file doesn't change which readings are used.
+15. Only a period that has both a gap and another kind of row is judged differently for its gaps.
 
 ## Other rules
-- Identical rows for one period are used once. If a period's rows differ, all of them are excluded.
-- A period that's marked `stopped` is excluded, as a matter of availability. A turbine that's marked
-  `running` and gives nothing does count.
+- Identical rows for one period are used once. If a period's rows differ, all of them are excluded. Gaps
+  are left out of both comparisons, unless the period has nothing else.
+- A row is a gap if its wind speed, direction, power, temperature, humidity and pressure are each blank,
+  not a number, impossible or not in the file, whatever its status. An error code or a humidity of 0 is a
+  value. But power beyond ±100,000 kW is impossible, even if it's a listed code.
+- Where a period has other rows, each gap has the reason that it would have as the only row, so it's
+  never a repeat or a conflict. The other rows are judged as if the gaps weren't there, with one
+  exception: one that would be used is `conflicting` if a gap says `slowdown` or `iced`.
+- A period that's marked `stopped` is excluded, as a matter of availability, unless only a gap says so
+  and another row fills it in. A turbine that's marked `running` and gives nothing does count.
 - Slowdowns are known from `status` and from the event log. The operator has to mark every period that
   an order touched, even in part, unless the order is in the log.
 - Power is taken to be in kW, and the file has to be UTF-8.
@@ -79,10 +92,11 @@
   name isn't part of it. Other rows change no fate.
 - An event includes its start but not its end. One that ends as it starts still includes that moment.
   Recovery is added to the end as it's written, so ten minutes after such an event at 01:00 are over at
-  01:10. It isn't added to a `logged` span, or to a `status`.
+  01:10. It isn't added to a `logged` span, or to a `status`. Nor is the start of a `logged` span
+  excluded for recovery from what the log may not list.
 - A period that shares any time with a slowdown, stop or icing is excluded. Of the reasons that the log
   and `status` give, the first in the usual order is named. Repeats and conflicts come before them, and
-  are judged from the readings alone.
+  are judged from the readings alone. Only the conflict with a gap's `slowdown` or `iced` comes last.
 - If a `logged` row applies, a period that such rows together don't wholly cover is `not_logged`, which
   comes just after `ice_reported`. Readings with no `status` column then count as `running`, but a blank
   cell is still a missing value. If none applies, nothing is `not_logged`, and `status` is required.
