@@ -32,8 +32,30 @@ pub fn draw_readings(edit rng: Rng, contract: Contract) -> List<Reading> {
     readings.push(reading)
   }
 
+  // Some of these share a reading's period, and the rest crowd into a few later ones.
+  for _ in 0..readings.size / 8 {
+    var reading = draw_reading(edit rng, contract, rng.between(300, 305))
+    if rng.chance(0.7) and rng.choice(readings) is some(earlier) { reading.start = earlier.start }
+    readings.push(emptied(edit rng, reading))
+  }
+
   rng.shuffle(edit readings)
   readings
+}
+
+// It's usually a gap, but now and then it keeps one measurement.
+fn emptied(edit rng: Rng, reading: Reading) -> Reading {
+  kept = rng.below(30)
+  Reading {
+    start: reading.start,
+    status: if rng.chance(0.4) { none } else { rng.choice(Status.all) },
+    wind_speed: if kept == 0 { reading.wind_speed } else { none },
+    wind_direction: if kept == 1 { reading.wind_direction } else { none },
+    power: if kept == 2 { reading.power } else { none },
+    temperature: if kept == 3 { reading.temperature } else { none },
+    humidity: if kept == 4 { reading.humidity } else { none },
+    pressure: if kept == 5 { reading.pressure } else { none },
+  }
 }
 
 fn draw_contract(edit rng: Rng) -> Contract {

@@ -3,7 +3,7 @@
 // each.
 import ./contract { AnnualWind, Contract, Rules }
 import ./curve { Point }
-import ./readings { Reading, period }
+import ./readings { Reading, Status, period }
 import ./units { Power, Speed }
 import ./wakes { Turbine }
 
@@ -40,5 +40,17 @@ pub fn clean_reading(number: Int, wind_speed: Speed, power: Power) -> Reading {
     power,
     temperature: 10,
     humidity: 90,
+  }
+}
+
+// A row with no measurement, for the period with this number.
+pub fn gap(number: Int, status: Status? = none) -> Reading {
+  Reading {
+    start: Moment.epoch() + period * number,
+    status,
+    wind_speed: none,
+    wind_direction: none,
+    power: none,
+    temperature: none,
   }
 }

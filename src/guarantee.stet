@@ -3,16 +3,17 @@ part proofs/guarantee
 
 import ./citations { event_lines, is_event_line }
 import ./contract { Contract, Rules, Width }
-import ./duplicates { is_contradicted, is_original }
+import ./duplicates { is_contradicted, is_hindered, is_original }
 import ./energy { AnnualEnergy, all_deliver, all_fall_short, annual_energy, is_energy_of }
 import ./events { Event, EventCounts, count_events }
 import ./groups {
   Group, annual_hours, group_number, group_samples, is_required, numbers_rise, samples_in,
   spans_curve,
 }
-import ./readings { Reading }
+import ./readings { Reading, is_gap }
 import ./screening {
-  Fate, Sample, is_reason_for, is_sample_of, is_undisturbed, is_usable, screen, used_samples,
+  Fate, Sample, is_reason_for, is_sample_of, is_undisturbed, is_usable, screen, stands,
+  used_samples,
 }
 import ./timeline { has_own_rows_of, same_rows_give_same_findings }
 import ./verdict {
@@ -99,7 +100,7 @@ pub fn assess(contract: Contract, readings: [Reading], log: List<Event>? = none)
   // Good evidence isn't thrown away, and nothing else is used.
   claim every i in 0..readings.size {
     (result.fates[i] is :used(_))
-      == (is_original(readings, i) and is_usable(contract, result.sectors, events, readings[i]))
+      == (stands(readings, i) and is_usable(contract, result.sectors, events, readings[i]))
   }
 
   // A period is used at most once, and never if any row says that it was slowed down.
@@ -274,7 +275,8 @@ pub proof fn no_fewer_would_do(
   }
 }
 
-// The data that's asked for is enough, as long as it contradicts none of the first `had` readings.
+// The data that's asked for is enough, as long as it contradicts none of the first `had` readings,
+// even by a gap's slowdown or ice. It may fill in their gaps.
 pub proof fn what_is_asked_for_is_enough(
   contract: Contract,
   readings: [Reading],
@@ -282,7 +284,12 @@ pub proof fn what_is_asked_for_is_enough(
   had: Size,
 ) {
   require had <= readings.size
-  require every i in 0..had { not is_contradicted(readings[had..], readings[i]) }
+  require every i in 0..had {
+    if not is_gap(readings[i]) {
+      not is_contradicted(readings[had..], readings[i])
+        and not is_hindered(readings[had..], readings[i])
+    }
+  }
 
   spec rules = contract.rules
 
@@ -297,7 +304,7 @@ pub proof fn what_is_asked_for_is_enough(
       and supplies_needs(rules, earlier, later.fates[had..]) {
     prove earlier.sectors == later.sectors
     prove every i in 0..had {
-      if is_original(readings[..had], i) { is_original(readings, i) }
+      if not is_gap(readings[i]) and stands(readings[..had], i) { stands(readings, i) }
     }
 
     prove every i in 0..had {

@@ -63,6 +63,34 @@ fn model(contract: Contract, readings: [Reading], log: [Event]) -> Model {
 }
 
 fn fate(contract: Contract, readings: [Reading], own: [Event], i: Int) -> Fate {
+  reading = readings[i]
+  rows = readings.filter(other => other.start == reading.start)
+  gaps = rows.filter(row => measurements(row) == 0)
+  if gaps.size == rows.size { return fate_among(contract, readings, own, i) }
+  if gaps.has(reading) { return fate_among(contract, [reading], own, 0) }
+
+  others = rows.filter(row => not gaps.has(row))
+  position = readings[..i].count(earlier => others.has(earlier))
+  outcome = fate_among(contract, others, own, position)
+
+  // Rules 2 and 3 hold even if only a gap tells of the order or the ice.
+  is_ruled_out = gaps.any(row => row.status == :slowdown or row.status == :iced)
+  if outcome is :used(_) and is_ruled_out { :excluded(:conflicting) } else { outcome }
+}
+
+fn measurements(row: Reading) -> Int {
+  [
+    row.wind_speed?.units,
+    row.wind_direction?.units,
+    row.power?.units,
+    row.temperature?.units,
+    row.humidity?.units,
+    row.pressure?.units,
+  ].count(value => value is not none)
+}
+
+// Here a gap is a row like any other.
+fn fate_among(contract: Contract, readings: [Reading], own: [Event], i: Int) -> Fate {
   rules = contract.rules
   reading = readings[i]
   if readings.any(other => other.start == reading.start and other != reading) {

@@ -28,6 +28,16 @@ pub data Reading {
   pressure: Pressure? = none,
 }
 
+// A gap has no measurement at all, as when the link to the turbine was down. It may have a status.
+pub fn is_gap(reading: Reading) -> Bool {
+  reading.wind_speed is none
+    and reading.wind_direction is none
+    and reading.power is none
+    and reading.temperature is none
+    and reading.humidity is none
+    and reading.pressure is none
+}
+
 pub data BadRow { line: Int, problem: Problem }
 
 pub table Problem | message: Str {
@@ -42,9 +52,9 @@ pub BadRow is Shown {
   fn text(self) -> Text { "line {@line}: {@problem.message}" }
 }
 
-// Returns one reading for each row, in the file's order. A sensor that dropped out only leaves a
-// gap in its reading. But a row whose time or status can't be understood fails the whole file,
-// since it may be the only record of a slowdown.
+// Returns one reading for each row, in the file's order. A sensor that dropped out only leaves its
+// value missing. But a row whose time or status can't be understood fails the whole file, since
+// it may be the only record of a slowdown.
 //
 // With a contract, the file also has to have the columns that its rules need. It may lack `status`
 // only if the log says when it's complete for that contract's turbine.
@@ -135,7 +145,7 @@ fn parse_pressure(cell: Str, mark: DecimalMark) -> Pressure? {
 
 // Rounds to D's places, and returns none for what isn't a number. A number with any mark but the
 // file's own is refused. A Danish 1.500 kW mustn't be taken for one and a half, and to take 1 500
-// for a gap would leave only the lower readings to judge by.
+// for a blank would leave only the lower readings to judge by.
 fn parse_number<D: Decimal>(cell: Str, mark: DecimalMark) -> D? {
   text = cell.replace(unicode_minus, "-")
   has_other_mark = text.has(if mark is :comma { '.' } else { ',' })

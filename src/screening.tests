@@ -1,5 +1,5 @@
 import ./curve { Point }
-import ./fixtures { clean_reading, small_contract, small_rules }
+import ./fixtures { clean_reading, gap, small_contract, small_rules }
 
 const clean = clean_reading(0, 8, 900)
 
@@ -70,6 +70,22 @@ test "a period that's in the file twice is used once" {
 test "a period isn't used if another row says that it was slowed down" {
   expect screen_all([clean, Reading { ..clean, status: :slowdown }])
     == [:excluded(:conflicting), :excluded(:conflicting)]
+}
+
+test "a reading that fills a gap is used, and the gap has its own reason" {
+  expect screen_all([gap(0, each(none, :running)), clean])
+    == [:excluded(:missing_value), fate_of(clean)]
+  expect screen_all([clean, gap(0, :stopped)]) == [fate_of(clean), :excluded(:stopped)]
+}
+
+test "a gap's slowdown or ice keeps its period from being used, and changes no other reason" {
+  marked = gap(0, each(:slowdown, :iced))
+  expect screen_all([marked, clean]) == [fate_of(marked), :excluded(:conflicting)]
+  expect screen_all([clean, clean, marked, gap(0)])
+    == [:excluded(:conflicting), :excluded(:repeat), fate_of(marked), :excluded(:missing_value)]
+
+  other = each(Reading { ..clean, status: marked.status }, Reading { ..clean, wind_direction: 90 })
+  expect screen_all([marked, other]) == [fate_of(marked), fate_of(other)]
 }
 
 // At 30 °C and 990 hPa dry air's density is 1.138, so 8 m/s carries what 7.81 m/s does at 1.225.

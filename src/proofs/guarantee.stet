@@ -166,7 +166,7 @@ spec fn are_fates_for(
   fates: [Fate],
 ) -> Bool {
   fates.size == readings.size and every i in 0..readings.size {
-    is_used = is_original(readings, i) and is_usable(contract, sectors, log, readings[i])
+    is_used = stands(readings, i) and is_usable(contract, sectors, log, readings[i])
     match fates[i] {
       :used(sample) => is_used and is_sample_of(contract, readings[i], sample)
       :excluded(reason) =>
