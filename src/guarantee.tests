@@ -2,7 +2,7 @@ import random
 import ./contract { Rules }
 import ./curve { Point }
 import ./farms { draw_log, farm }
-import ./fixtures { clean_reading, small_contract, small_rules }
+import ./fixtures { clean_reading, gap, small_contract, small_rules }
 import ./readings { Status }
 import ./units { Degrees, Kilowatts, Meters, MetersPerSecond, Power, Speed }
 import ./verdict { shortfall }
@@ -80,7 +80,7 @@ test "each neighbor within the contract's reach disturbs the wind" {
 type Period = Int where 0 <= it < 60
 type Wind = Speed where 4.3 <= it <= 8.6
 type Output = Power where 0 <= it <= 1200
-type Trouble = status(Status) | wake | frost | gap | storm
+type Trouble = status(Status) | wake | frost | no_power | storm
 data Draw { period: Period, wind: Wind, power: Output, trouble: Trouble? }
 
 fn Draw.reading(self) -> Reading {
@@ -89,7 +89,7 @@ fn Draw.reading(self) -> Reading {
     :status(status) => Reading { ..clean, status }
     :wake => Reading { ..clean, wind_direction: 90 }
     :frost => Reading { ..clean, temperature: -3 }
-    :gap => Reading { ..clean, power: none }
+    :no_power => Reading { ..clean, power: none }
     :storm => Reading { ..clean, wind_speed: 20 }
   }
 }
@@ -229,4 +229,53 @@ test "recovery doesn't follow a status" (seed: u64) {
   }
 
   expect assess(slow, case.readings, []).fates == assess(case.contract, case.readings).fates
+}
+
+test "a slowdown or ice that only a gap tells of doesn't fail a turbine" {
+  fetched = List.filled_by(50, i => clean_reading(100 + i, 5, 0))
+  status: Status = each(:slowdown, :iced)
+  expect verdict_for(campaign(100) + List.filled_by(50, i => gap(100 + i)) + fetched) == :missed
+  expect verdict_for(campaign(100) + List.filled_by(50, i => gap(100 + i, status)) + fetched)
+    == :met
+}
+
+test "the data that's asked for can be fetched for the periods that had gaps" {
+  outage = List.filled_by(6, i => gap(i))
+  expect assess(small_contract(), outage).readings_needed == 6
+  expect verdict_for(outage + campaign(100)) == :met
+  expect verdict_for(outage + campaign(100)[1..]) == :inconclusive
+}
+
+fn positions_with_values(readings: [Reading]) -> List<Int> {
+  List.filled_by(readings.size, i => Int(i)).filter(i => not is_gap(readings[i]))
+}
+
+test "unmarked gaps, put in anywhere, change no other row's fate and no figure" (seed: u64) {
+  case = farm(seed)
+  var rng = random.new(seed)
+  measured = case.readings.filter(reading => not is_gap(reading))
+  var mixed = copy measured
+  for _ in 0..200 {
+    status: Status? = if rng.chance(0.5) { :running } else { none }
+    mixed.insert(rng.between(0, mixed.size), gap(rng.between(-100, 300), status))
+  }
+
+  var assessment = assess(case.contract, mixed, case.log)
+  kept = positions_with_values(mixed)
+  assessment.fates = kept.map(i => assessment.fates[i])
+  if case.log is not none {
+    assessment.event_lines = kept.map(i => assessment.event_lines[i])
+  }
+
+  expect assessment == assess(case.contract, measured, case.log)
+}
+
+test "moving the gaps changes no other row's fate, however they're marked" (seed: u64) {
+  case = farm(seed)
+  gaps = case.readings.filter(reading => is_gap(reading))
+  others = case.readings.filter(reading => not is_gap(reading))
+  fates = assess(case.contract, case.readings, case.log).fates
+  expected = positions_with_values(case.readings).map(i => fates[i])
+  expect assess(case.contract, gaps + others, case.log).fates[gaps.size..] == expected
+  expect assess(case.contract, others + gaps.reversed(), case.log).fates[..others.size] == expected
 }
