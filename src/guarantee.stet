@@ -3,7 +3,7 @@ part proofs/guarantee
 
 import ./citations { event_lines, is_event_line }
 import ./contract { Contract, Rules, Width }
-import ./duplicates { is_contradicted, is_hindered, is_original }
+import ./duplicates { is_contradicted, is_filled_gap, is_hindered, is_original }
 import ./energy { AnnualEnergy, all_deliver, all_fall_short, annual_energy, is_energy_of }
 import ./events { Event, EventCounts, count_events }
 import ./groups {
@@ -112,6 +112,25 @@ pub fn assess(contract: Contract, readings: [Reading], log: List<Event>? = none)
     }
   }
 
+  // A gap is never used. Nor is a period if any row, even a gap, says that it was iced.
+  claim every i in 0..readings.size {
+    if result.fates[i] is :used(_) {
+      not is_gap(readings[i]) and every row in readings {
+        if row.start == readings[i].start { row.status != :iced }
+      }
+    }
+  }
+
+  // Where a period has only gaps, or none, any two rows that differ conflict, and a copy repeats.
+  claim every i in 0..readings.size {
+    if not is_mixed(readings, readings[i].start) {
+      is_disputed = any row in readings { row.start == readings[i].start and row != readings[i] }
+      (result.fates[i] == :excluded(:conflicting)) == is_disputed
+        and (result.fates[i] == :excluded(:repeat))
+          == (not is_disputed and any j in 0..i { readings[j] == readings[i] })
+    }
+  }
+
   // No instant of a used period is in one of the log's slowdowns, stops or icings, or is its start.
   claim every i in 0..readings.size {
     every event in events {
@@ -209,6 +228,58 @@ pub fn assess(contract: Contract, readings: [Reading], log: List<Event>? = none)
 
 fn events_in(log: List<Event>?) -> [Event] {
   if log is some(events) { events } else { [] }
+}
+
+spec fn is_mixed(readings: [Reading], start: Moment) -> Bool {
+  (any row in readings { row.start == start and is_gap(row) })
+    and (any row in readings { row.start == start and not is_gap(row) })
+}
+
+// A gap that another row fills has the fate that it would have as the only row.
+pub proof fn filled_gap_is_judged_alone(
+  contract: Contract,
+  readings: [Reading],
+  log: List<Event>?,
+  i: Size,
+) {
+  require i < readings.size and is_filled_gap(readings, readings[i])
+
+  claim if assess(contract, readings, log) returns together
+      and assess(contract, readings[i..i + 1], log) returns alone {
+    together.fates[i] == alone.fates[0]
+  }
+}
+
+// A row that isn't a gap keeps its fate when gaps are moved, added or taken out, unless that
+// changes whether one reports a slowdown or ice in its period. It's at `i` in one list and `j` in
+// the other.
+pub proof fn other_rows_ignore_gaps(
+  contract: Contract,
+  readings: [Reading],
+  other: [Reading],
+  log: List<Event>?,
+  i: Size,
+  j: Size,
+) {
+  require i < readings.size and j < other.size and readings[i] == other[j]
+  require not is_gap(readings[i])
+  require every row in readings { is_gap(row) or other.has(row) }
+  require every row in other { is_gap(row) or readings.has(row) }
+  require readings[..i].has(readings[i]) == other[..j].has(other[j])
+  require is_hindered(readings, readings[i]) == is_hindered(other, other[j])
+
+  claim if assess(contract, readings, log) returns first
+      and assess(contract, other, log) returns second {
+    first.fates[i] == second.fates[j]
+  }
+
+  prove is_contradicted(readings, readings[i]) == is_contradicted(other, other[j])
+
+  original_is_first_and_undisputed(readings, i)
+  original_is_first_and_undisputed(other, j)
+  if assess(contract, readings, log) returns first and assess(contract, other, log) returns second {
+    prove first.sectors == second.sectors
+  }
 }
 
 // Two logs give the same fates if they have the same rows for this turbine, in whatever order and

@@ -30,6 +30,17 @@ pub data Reading {
 
 // A gap has no measurement at all, as when the link to the turbine was down. It may have a status.
 pub fn is_gap(reading: Reading) -> Bool {
+  spec bare = Reading {
+    start: reading.start,
+    status: reading.status,
+    wind_speed: none,
+    wind_direction: none,
+    power: none,
+    temperature: none,
+  }
+
+  claim result == (reading == bare)
+
   reading.wind_speed is none
     and reading.wind_direction is none
     and reading.power is none

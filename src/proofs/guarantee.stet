@@ -195,3 +195,10 @@ proof fn same_rows_give_same_fates(
     same_rows_give_same_findings(contract, log, other, readings[i].start)
   }
 }
+
+proof fn original_is_first_and_undisputed(readings: [Reading], i: Size) {
+  require i < readings.size and not is_gap(readings[i])
+
+  claim is_original(readings, i)
+    == (not is_contradicted(readings, readings[i]) and not readings[..i].has(readings[i]))
+}
