@@ -68,6 +68,23 @@ test "a log can be made in code" {
   expect assessment.events?.own == 1
 }
 
+test "a gap that's made in code doesn't cancel its reading" {
+  contract = Contract.from_json(contract_json)
+  readings = turbine.readings_from_csv(readings_csv, contract)
+  gaps = readings.map(reading => Reading {
+    start: reading.start,
+    status: none,
+    wind_speed: none,
+    wind_direction: none,
+    power: none,
+    temperature: none,
+  })
+
+  expect turbine.assess(contract, gaps + readings).fates
+    == List.filled(gaps.size, turbine.Fate.excluded(:missing_value))
+      + turbine.assess(contract, readings).fates
+}
+
 test "a file's faults can be told apart" {
   expect turbine.readings_from_csv("") fails turbine.MissingColumn { column: "time" }
   expect turbine.readings_from_csv(readings_csv.replace("running", "on")) fails turbine.BadRow {
