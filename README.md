@@ -59,6 +59,19 @@ joined end to end.
 | `humidity` | In %. It's optional, and 1 or less counts as not recorded. Without it, cold air counts as icing, and the density is that of dry air |
 | `pressure` | In hPa at hub height. With `reference_air_density`, a file without this column is refused |
 
+### Filling in an outage
+Readings that you fetch from the turbine later can simply be joined on, before or after the rest.
+There's no need to delete the export's empty rows.
+
+A *gap* is a row whose wind speed, direction, power, temperature, humidity and pressure are each blank,
+not a number, impossible or not in the file. Any value there, even an error code or a humidity of 0,
+makes it an ordinary row. Where a period has both, the ordinary rows are judged as if the gaps weren't
+there. Each gap still counts among the readings, and is excluded as it would be alone, usually as
+`missing_value`.
+
+There's one exception. If a gap's status is `slowdown` or `iced`, its period is never used, and a
+reading that would have been is `conflicting`. A gap that says `stopped` has no such effect.
+
 ### The event log
 With `--events FILE`, slowdowns, stops and icing are taken from the farm's log as well as from
 `status`. It's a CSV that's read like the readings. Its rows may overlap, and be in any order.
@@ -109,8 +122,14 @@ listed can still give the wrong verdict. Telling by its name whether a row of th
 tested.
 
 - Every reading is either excluded, with the first reason that's true of it, or counted in exactly one
-  group: the one for its wind speed. No period is used twice.
-- A period is never used if any of its rows says that it was an ordered slowdown.
+  group: the one for its wind speed. No period is used twice. A conflict with a gap's `slowdown` or
+  `iced` is only given if there's no other reason.
+- A period is never used if any of its rows, even a gap, says that it was an ordered slowdown or iced.
+- A gap is never used. If its period has an ordinary row, it has the reason that it would have alone.
+- Moving the gaps changes no ordinary row's fate or reason. Nor does adding or deleting gaps that don't
+  say `slowdown` or `iced`.
+- In a period with only gaps, or with none, rows conflict exactly when any two differ, and otherwise all
+  but the first are repeats.
 - A period is never used if a slowdown, stop or icing that applies touches it, even for a microsecond,
   or if the recovery from one does.
 - A period is outside the log exactly when some `logged` row applies, and some moment of the period is
@@ -122,8 +141,9 @@ tested.
 - Cold air is used only if its recorded humidity is above 1% and below the contract's icing limit.
 - A reading is used exactly when the turbine was running, outside icing weather and every wake sector,
   the log doesn't exclude its period, the values that it needs are there, its wind is within the curve,
-  its power is from -5% to 150% of the curve's highest point and isn't a listed code, and it neither
-  repeats an earlier reading nor contradicts another.
+  its power is from -5% to 150% of the curve's highest point and isn't a listed code, it neither
+  repeats an earlier reading nor contradicts another that isn't a gap, and no gap in its period says
+  `slowdown` or `iced`.
 - Every neighbor within the contract's reach has a wake sector, and there are no other sectors.
   Where a sector's edges lie is only tested.
 - A used reading keeps its own power, and is compared with the line between the curve's two points
@@ -137,9 +157,9 @@ tested.
   are reached. It's a pass exactly when the measured energy is at least the guaranteed share of the
   promised. When a share is shown, it's on the same side of the guarantee as the verdict.
 - The data that's asked for is enough: that many more used readings give a verdict, if each group gets
-  what it lacks and no new row contradicts an old one. No fewer would do, in all or in any group,
-  whatever readings are added. Both are for the same log. In hours, it's rounded up to the next
-  hundredth.
+  what it lacks and no new row contradicts an old one, as a gap's `slowdown` or `iced` would. They may
+  fill in old gaps. No fewer would do, in all or in any group, whatever readings are added. Both are
+  for the same log. In hours, it's rounded up to the next hundredth.
 - A turbine that gives the guaranteed share of its promise in every used reading is never failed. One
   that's two watts or more short of that share in every used reading is never passed. One that's short
   by less can pass, since the means are rounded in the maker's favor.
@@ -152,8 +172,8 @@ program. A contract's or an event's own conditions, such as that the curve promi
 checked as it's read or made.
 
 - `assess` is compared with an exact model, on generated contracts with many neighbors, curves that
-  fall and every rule varied, with and without a log. The model has the same formulas, so it can't
-  show that they're the standard's.
+  fall and every rule varied, with gaps, and with and without a log. The model has the same formulas,
+  so it can't show that they're the standard's.
 - Generated farms are written out as files and run through the command. Its three outputs are checked
   against the assessment.
 - Files are read with stray quotes, blank rows, repeated headers, extra columns, capitals in the header
@@ -167,3 +187,5 @@ checked as it's read or made.
   tried.
 - Those ten years are run with logs of 100,000 events, short and long, and every row of the audit is
   checked. Such a run takes about a second.
+- They're also run with two gaps in every period, and with one that says `slowdown`, and every row of
+  the audit is checked.
