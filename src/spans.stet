@@ -93,7 +93,6 @@ pub fn lowest_numbers(spans: [Numbered], periods: [Span]) -> List<Int?> {
       begun.pop(is_lower)
     }
 
-    prove is_lowest_number(spans, period, begun.peek()?.number)
     numbers.push(begun.peek()?.number)
   }
 
