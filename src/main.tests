@@ -325,13 +325,13 @@ test "a file is refused for lacking a column exactly if no reading could be used
   var names = copy lines[0], cells = copy lines[1]
   cells[column] = ""
   with_tool(() => {
-    with_gap = run_on(contract, "{names.join(",")}\n{cells.join(",")}\n", "--output audit")
+    with_blank = run_on(contract, "{names.join(",")}\n{cells.join(",")}\n", "--output audit")
     name = names.remove(column)
     _ = cells.remove(column)
     header_only = run_on(contract, "{names.join(",")}\n", "--output audit")
     without = run_on(contract, "{names.join(",")}\n{cells.join(",")}\n", "--output audit")
-    if with_gap == audit(["used,10.00,"]) {
-      expect (without, header_only) == (with_gap, audit([]))
+    if with_blank == audit(["used,10.00,"]) {
+      expect (without, header_only) == (with_blank, audit([]))
     } else {
       expect without == refused("readings: there's no column called {name}")
       expect header_only == without

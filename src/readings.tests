@@ -50,12 +50,12 @@ test "a number that may have a thousands mark is refused" {
   }
 }
 
-test "a number with a space for its thousands isn't taken for a gap" {
+test "a number with a space for its thousands isn't taken for a blank" {
   row = "2026-01-31T22:50:00Z;running;8;270;{each("1 300,5", "1\u{a0}300,5", "1'300")};5;75"
   expect from_csv(header.replace(",", ";") + row) fails BadRow { line: 2, problem: :wrong_mark }
 }
 
-test "a word with a point in it is a gap, and not a number with the wrong mark" {
+test "a word with a point in it is no value, and not a number with the wrong mark" {
   row = "2026-01-31T22:50:00Z;running;8,25;270;n.a.;-1,5;75"
   expect from_csv(header.replace(",", ";") + row) == [Reading { ..typical(), power: none }]
 }
@@ -71,7 +71,7 @@ fn logged_for(turbine: Str) -> Event {
   Event { turbine, kind: :logged, start: Moment.epoch(), end: Moment.epoch() + 1h, line: 2 }
 }
 
-test "status may be left out only if a logged span applies, and a blank one is still a gap" {
+test "status may be left out only if a logged span applies, and a blank one is still missing" {
   text = header + "2026-01-31T22:50:00Z,,8.25,270,1500.5,-1.5,75"
   without = text.replace("status", "note")
   logged = logged_for(each("", "t1"))
@@ -88,7 +88,7 @@ test "an optional column isn't ignored for its capital letter" {
   expect from_csv(text) == [typical()]
 }
 
-test "a sensor that dropped out leaves a gap" {
+test "a sensor that dropped out leaves its value missing" {
   cell = each("", "NaN", "n/a", "-999999", "1e300")
   expect read_row("2026-01-31T22:50:00Z,,{cell},{cell},{cell},{cell},{cell}") == Reading {
     start: typical().start,
@@ -226,7 +226,7 @@ test "a number is read as it's meant or refused, and never lost" (power: Power, 
   expect found == power
 }
 
-test "a word is a gap, whatever marks it has" (seed: u64, is_danish: Bool) {
+test "a word is no value, whatever marks it has" (seed: u64, is_danish: Bool) {
   var rng = random.new(seed)
   var word = Text(each("na", "NaN", "---", "#DIV/0!", "Err502", "1#QNAN", "nodata"))
   for _ in 0..rng.below(4) {

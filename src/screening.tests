@@ -25,7 +25,7 @@ test "a slowdown is named as one, whatever else is wrong" {
   expect fate_of(reading) == :excluded(:slowdown)
 }
 
-test "a reading with a gap is excluded" {
+test "a reading with a missing value is excluded" {
   expect fate_of(Reading { ..clean, wind_speed: none }) == :excluded(:missing_value)
   expect fate_of(Reading { ..clean, wind_direction: none }) == :excluded(:missing_value)
   expect fate_of(Reading { ..clean, power: none }) == :excluded(:missing_value)
