@@ -116,56 +116,70 @@ should give for it. Pass that log to both `readings_from_csv(text, contract, log
 
 ## What's proved
 These hold for every contract, list of readings and log for which `assess` returns. The claims are in
-[src/guarantee.stet](src/guarantee.stet), and on the functions that they name. They take the
-readings and the log as true: a slowdown that's in neither, a wrong unit or an error code that isn't
-listed can still give the wrong verdict. Telling by its name whether a row of the log applies is only
-tested.
+[src/guarantee.stet](src/guarantee.stet), and on the functions that they name. They all have three limits:
 
-- Every reading is either excluded, with the first reason that's true of it, or counted in exactly one
-  group: the one for its wind speed. No period is used twice. A conflict with a gap's `slowdown` or
-  `iced` is only given if there's no other reason.
-- A period is never used if any of its rows, even a gap, says that it was an ordered slowdown or iced.
-- A gap is never used. If its period has an ordinary row, it has the reason that it would have alone.
-- Moving the gaps changes no ordinary row's fate or reason. Nor does adding or deleting gaps that don't
-  say `slowdown` or `iced`.
-- In a period with only gaps, or with none, rows conflict exactly when any two differ, and otherwise all
-  but the first are repeats.
-- A period is never used if a slowdown, stop or icing that applies touches it, even for a microsecond,
-  or if the recovery from one does.
-- A period is outside the log exactly when some `logged` row applies, and some moment of the period is
-  in no such row.
-- Neither the order of the log's rows, nor giving one twice, nor another turbine's rows change any
-  reading's fate or reason.
-- An exclusion's line is the lowest whose event gives its reason. If no event does, it has none.
+- **They start once the files are read, and end before anything is printed.** A `status` or `humidity`
+  column whose heading isn't recognized is unknown to them. So is any log but the last, if `--events`
+  is given more than once. [REVIEWS.md](REVIEWS.md) has cases where that turns the verdict.
+- **They take the readings and the log as true.** A slowdown that's in neither, a wrong unit or an error
+  code that isn't listed can still give the wrong verdict.
+- **They take these steps on trust,** which are only tested: telling by its name whether a row of the log
+  applies, placing a wake sector's edges, working out the air's density and the corrected wind speed,
+  and working out a group's hours in a year.
+
+### Which readings are used
+- Every reading is either counted once, in the group for its wind speed, or excluded with the first
+  reason that's true of it. No period is used twice.
+- A period is never used if any of its rows, even a gap, says `slowdown` or `iced`.
 - A listed error code never counts as power, for or against the turbine.
 - Cold air is used only if its recorded humidity is above 1% and below the contract's icing limit.
-- A reading is used exactly when the turbine was running, outside icing weather and every wake sector,
-  the log doesn't exclude its period, the values that it needs are there, its wind is within the curve,
-  its power is from -5% to 150% of the curve's highest point and isn't a listed code, it neither
-  repeats an earlier reading nor contradicts another that isn't a gap, and no gap in its period says
-  `slowdown` or `iced`.
 - Every neighbor within the contract's reach has a wake sector, and there are no other sectors.
-  Where a sector's edges lie is only tested.
-- A used reading keeps its own power, and is compared with the line between the curve's two points
-  around its wind speed, rounded down to a watt. If the contract has a reference density, that speed is
-  corrected to it from the reading's own temperature, pressure and recorded humidity. The formulas for
-  density and correction are only tested.
+- A reading is used exactly when all of these hold:
+  - It says `running`, and has the values that are needed.
+  - It's outside icing weather and every wake sector.
+  - Its wind is within the curve.
+  - Its power is from -5% to 150% of the curve's highest point, and isn't a listed code.
+  - It doesn't repeat an earlier row, or differ from an ordinary row for the same period.
+  - The log doesn't exclude its period, and no gap there says `slowdown` or `iced`.
+
+### Repeats and gaps
+- In a period with only gaps, or only ordinary rows, all the rows are `conflicting` if any two differ.
+  Otherwise, all but the first are repeats.
+- A gap is never used. If its period has an ordinary row, the gap has the reason that it would have alone.
+- Moving the gaps doesn't change whether an ordinary row is used, or why it's excluded. Nor does adding
+  or deleting gaps that don't say `slowdown` or `iced`.
+- A gap that does say so makes an ordinary row `conflicting` only if that row would have been used.
+
+### The log
+- A period is never used if a slowdown, stop or icing that applies touches it, even for a microsecond,
+  or if the recovery from one does.
+- A period is outside the log exactly when some `logged` row applies, and those that apply don't wholly
+  cover it.
+- Reordering the log's rows, giving one twice or adding another turbine's doesn't change whether a
+  reading is used, or why it's excluded.
+- An exclusion's line is the lowest whose event gives its reason. If no event does, it has none.
+
+### The verdict
+- A used reading's own power is compared with the promise at its wind speed. That's read off the line
+  between the curve's two points around it, and rounded down to a watt. If the contract has a reference
+  density, the speed is first corrected from that reading's temperature, pressure and recorded humidity.
 - The measured and promised energies are each group's rounded mean times its hours in a year, added up
   over the groups that have enough readings. The other groups are taken at their promise, and aren't
-  compared. Working out a group's hours from the site's wind is only tested.
+  compared.
 - There's a pass or a failure exactly when every required group has enough readings and the total hours
   are reached. It's a pass exactly when the measured energy is at least the guaranteed share of the
-  promised. When a share is shown, it's on the same side of the guarantee as the verdict.
-- The data that's asked for is enough: that many more used readings give a verdict, if each group gets
-  what it lacks and no new row contradicts an old one, as a gap's `slowdown` or `iced` would. They may
-  fill in old gaps. No fewer would do, in all or in any group, whatever readings are added. Both are
-  for the same log. In hours, it's rounded up to the next hundredth.
+  promised. Rounding never puts the share on the other side of the guarantee.
 - A turbine that gives the guaranteed share of its promise in every used reading is never failed. One
   that's two watts or more short of that share in every used reading is never passed. One that's short
   by less can pass, since the means are rounded in the maker's favor.
+- The data that's asked for is enough. That many more used readings give a verdict, if each group gets
+  what it lacks. They may fill in old gaps. But no new row may contradict an old ordinary row, or be a
+  gap that says `slowdown` or `iced` in its period, and the log has to stay the same.
+- With the same log, no fewer readings would do, in all or in any group. The hours that they take are
+  rounded up to the next hundredth.
 
 ## What's only tested
-Besides the three formulas and the names above: reading the files, when `status` may be left out,
+Besides the steps that are taken on trust above: reading the files, when `status` may be left out,
 passing them to `assess`, counting the log's rows, all that's printed, and that nothing panics.
 Overflows and indexes that the compiler couldn't rule out are checked at run time, and would stop the
 program. A contract's or an event's own conditions, such as that the curve promises some power, are
