@@ -100,3 +100,69 @@ Each of these follows README.md or NOTES.md, but can cost a right verdict.
 - **Is it enough to leave these to the reader?** An unlisted error code of -1 in 4% of the rows turns
   100% into `missed` at 95.96%. A slowdown that's logged for `T7` counts against T07, though the summary
   does name `T7`.
+
+## 2027-01-07, a second review, at 814690b
+The code is the same as above, so those five bugs still stand. These cases use the same `c.json` and
+`r.csv`, and the numbers go on from there. None of the new bugs gives a wrong pass or failure.
+
+### What was tried
+- 778 generated contracts at the ends of their ranges: groups from 0.01 to 100 m/s wide, curves from a
+  watt to 100 MW, and neighbors a centimeter away. The wake sectors and each group's hours in a year were
+  worked out apart in Python, and the three outputs were checked against each other. They all agreed.
+- Two ditto marks in every pair of a small log's cells, in 12 orders of columns, with three separators.
+  All 3,780 files were refused, so no row was lost.
+- By hand: farms laid out in a grid, sensors that stick or overshoot, an event that spans two exports,
+  quoted blank rows, headings with commas, odd numbers in the contract, and mistaken arguments.
+- From another project: README's example, reversed and doubled readings, and the earliest and latest times.
+- A file of 123 MB with 308 columns, 500,000 rows for one period, 200,000 other turbines, and a note of
+  two million lines. Each took under a second, and nothing panicked.
+
+### Bugs, worst first
+**6. A turbine with a wake in every direction is asked for hours that can never come.** That's an
+ordinary turbine in the middle of a farm.
+- Input: example/contract.json, with eight neighbors of 112 m in place of its two. They stand in a square
+  around T07, at each combination of -560, 0 and 560 m east and north of it. The readings are
+  `simulate.py 365 1.0`. A grid of 5 by 5 turbines, 784 m apart, does the same.
+- Right: a refusal, or an answer that says that no direction is free, so no more data can help. Rule 5
+  promises exactly how much data is needed, and a file with no `pressure` is refused for the same reason.
+- Seen: exit code 0, `inconclusive` and `Usable data still needed: 180.00 hours (1080 readings)`, with
+  none of the year's 52,560 readings used. Sound readings from each of the 3,600 directions were all
+  excluded as `wake`. The summary lists the eight sectors, but doesn't say that they close the circle.
+
+**7. A file with semicolons is refused if its other headings have many commas.** Unlike bug 3, it takes
+no note of several lines, and a whole year of readings is refused too.
+- Input: `r.csv` with semicolons and decimal commas, and six more columns. They're headed
+  `Bearing 1, temperature, mean` to `Bearing 6, temperature, mean`, and each cell is `41,5`.
+- Right: `missed` at 86.75%, as it is with no commas in those headings. Semicolons work, and "other
+  columns are ignored" (README.md).
+- Seen: exit code 2, and `readings: two columns have the same name, on line 1`, though none do. With
+  those headings properly quoted, it's `an unquoted cell contains a quote`. With `Pitch 1, mean, deg` and
+  so on, it's `there's no column called time`, though five such columns are read.
+
+**8. A blank row refuses the file if its cells are in quotes, and it's short or comes first.**
+- Input: `r.csv` with a last line of `""` or `"",""`. Or `r.csv` with `"","","","","",""` before its
+  header, as from an export that quotes every cell.
+- Right: `missed` at 86.75%, as with a last line of `,` or a first of `,,,,,`. "A row of blank cells is
+  skipped, whatever its length" (NOTES.md).
+- Seen: exit code 2. At the end it's `a row has a different number of cells than the header, on line 6`,
+  and before the header it's `there's no column called time`. The log does the same.
+
+### For the owner to decide
+Each of these follows README.md or NOTES.md, but can cost a right verdict.
+- **Should a wind speed that's stuck be excluded?** `simulate.py 60 0.96` is `missed` at 96.00%. With the
+  wind stuck at 5.0 m/s on February 1 and 2, it's `met` at 97.46%, with no warning. Readings of full power
+  are used at that speed, since power is only held against the curve's highest point.
+- **Should a later row close an event that was still going on?** January's export may list a slowdown
+  with a blank end, and February's the same one with its end. Joined, it never ends. One night's slowdown
+  on January 5, listed both ways, turns `simulate.py 365 1.0` from `met` into `inconclusive`, with 51,930
+  readings as `slowdown`. It asks for 126.34 more hours, but no later reading can be used.
+- **Should a humidity just above 1 count as dry air?** On a scale from 0 to 1, a sensor in freezing fog
+  can read 1.01. Give `r.csv` that column, and make its first row -3 °C. At 1.00 that row is
+  `icing_weather`, and it's `met`. At 1.01 it's used, and it's `missed` at 86.75%.
+- **Should a name that only looks the same be warned of?** A slowdown for `T07` with a zero-width space
+  after it counts against T07. The summary's hint then reads `1 for others (T07)`. So it goes for a
+  no-break space inside a name, and for a byte order mark before the contract's name, much as in bug 5.
+- **Should directions from -180 to 180 be read, or refused?** The negative ones are `missing_value`. The
+  simulated year then gets its verdict from 4,091 readings in place of 28,795, with no westerly wind.
+- **Should files that are joined end to end work if the first has no last line ending?** They're refused
+  for a row of the wrong length. So is a file that ends in Ctrl-Z, as Windows' `copy a+b` leaves it.
