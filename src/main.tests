@@ -905,3 +905,26 @@ test "a filled gap counts in the JSON, and fills no group" with scenarios {
     expect run_on(named_turbine("T07"), rows, "--output json") == CommandResult { stdout: expected }
   })
 }
+
+// The turbine gives 99% of its promise, except in the first period.
+fn one_poor_period(status: Str = "running") -> Text {
+  sheet("", ["{status},12.5,270,1500,10", sound_row, sound_row, sound_row])
+}
+
+const slowed_first = "T07,slowdown,2026-02-01T00:00:00Z,2026-02-01T00:10:00Z"
+
+fn second_log_refused() -> CommandResult {
+  refused("--events can only be given once, so join the logs into one file (see --help)")
+}
+
+test "a second log is refused, and the two can be joined" with scenarios {
+  later = event_log(["T07,iced,2026-02-10T00:00:00Z,2026-02-11T00:00:00Z"])
+  contract = named_turbine("T07")
+  with_tool(() => {
+    write_file("later", later)
+    expect run_with_log(contract, one_poor_period(), event_log([slowed_first]), "--events later")
+      == second_log_refused()
+    expect run_with_log(contract, one_poor_period(), event_log([slowed_first]) + later).stdout
+      .starts_with("T07: met\n")
+  })
+}
