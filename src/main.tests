@@ -1,5 +1,6 @@
 // These tests run the real main on a simulated machine.
 import json
+import random
 import server/scenarios { CommandResult, run_command, write_file }
 import ./farms { farm, log_to_csv, to_csv }
 
@@ -926,5 +927,46 @@ test "a second log is refused, and the two can be joined" with scenarios {
       == second_log_refused()
     expect run_with_log(contract, one_poor_period(), event_log([slowed_first]) + later).stdout
       .starts_with("T07: met\n")
+  })
+}
+
+// Each log slows down a period of its own, so the audit shows which were read.
+test "a verdict takes in every log that's named" (seed: u64) with scenarios {
+  var rng = random.new(seed)
+  named = List.filled_by(each(0..4), _ => rng.below(3))
+  var words: List<Text> = ["contract", "readings"]
+  for number in named {
+    option = "--events{if rng.chance(0.5) { " " } else { "=" }}log{number}"
+    words.insert(rng.between(0, words.size), option)
+  }
+
+  // Another option may still be repeated, and its last value counts.
+  if rng.chance(0.5) { words.insert(0, "--output json") }
+  words.push("--output audit")
+  with_tool(() => {
+    write_file("contract", named_turbine("T07"))
+    write_file("readings", sheet("", [sound_row; 3]))
+    for i in 0..3 {
+      write_file("log{i}", event_log(["T07,slowdown,{period_start(i)},{period_start(i + 1)}"]))
+    }
+
+    answer = run_command(words.join(" "))
+    if named.size > 1 {
+      expect answer == second_log_refused()
+    } else {
+      expect answer.exit_code == 0
+      for i in 0..3 {
+        expect answer.stdout.lines()[i + 1].contains("slowdown") == named.has(i)
+      }
+    }
+  })
+}
+
+test "a file that's called --events isn't taken for a second log" with scenarios {
+  with_tool(() => {
+    write_file("contract", named_turbine("T07"))
+    write_file("--events", one_poor_period())
+    write_file("log", event_log([slowed_first]))
+    expect run_command("--events log -- contract --events").stdout.starts_with("T07: met\n")
   })
 }
