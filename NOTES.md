@@ -25,6 +25,7 @@
 13. A gap, which is a row with no measurement, is never used.
 14. Where the gaps come in the file doesn't change which readings are used.
 15. Only a period that has both a gap and another kind of row is judged differently for its gaps.
+16. No log that I name is left unread while a verdict is given.
 
 ## Other rules
 - Identical rows for one period are used once. If a period's rows differ, all of them are excluded. Gaps

@@ -75,6 +75,7 @@ reading that would have been is `conflicting`. A gap that says `stopped` has no 
 ### The event log
 With `--events FILE`, slowdowns, stops and icing are taken from the farm's log as well as from
 `status`. It's a CSV that's read like the readings. Its rows may overlap, and be in any order.
+A second `--events` is refused, so join several logs into one file.
 
     turbine,event,start,end
     ,logged,2026-01-01T00:00:00+01:00,2026-02-01T00:00:00+01:00
@@ -119,8 +120,8 @@ These hold for every contract, list of readings and log for which `assess` retur
 [src/guarantee.stet](src/guarantee.stet), and on the functions that they name. They all have three limits:
 
 - **They start once the files are read, and end before anything is printed.** A `status` or `humidity`
-  column whose heading isn't recognized is unknown to them. So is any log but the last, if `--events`
-  is given more than once. [REVIEWS.md](REVIEWS.md) has cases where that turns the verdict.
+  column whose heading isn't recognized is unknown to them.
+  [REVIEWS.md](REVIEWS.md) has cases where that turns the verdict.
 - **They take the readings and the log as true.** A slowdown that's in neither, a wrong unit or an error
   code that isn't listed can still give the wrong verdict.
 - **They take these steps on trust,** which are only tested: telling by its name whether a row of the log

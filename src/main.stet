@@ -25,6 +25,26 @@ Options is cli.Cli {
   contract as "CONTRACT", readings as "READINGS", events as "--events", output as "--output"
 }
 
+// `cli` keeps only the last value of a repeated option. Its `reject_repeats` would refuse a second
+// --output too, and with a List the help would say that --events can be repeated.
+fn read_options() -> Options {
+  options = cli.read<Options>("turbine-test")
+  var logs = 0
+  for word in Env.args() {
+    if word == "--" { break }
+    if word == "--events" or word.starts_with("--events=") { logs += 1 }
+  }
+
+  if logs > 1 {
+    fail cli.invalid(
+      "turbine-test",
+      "--events can only be given once, so join the logs into one file",
+    )
+  }
+
+  options
+}
+
 type BadInput { message: Text }
 
 fn run(options: Options) -> Text {
@@ -53,7 +73,7 @@ fn report_error(exit_code: u8, message: Str) -> u8 {
 }
 
 fn main() -> u8 {
-  options = cli.read<Options>("turbine-test") catch e { return cli.report(e) }
+  options = read_options() catch e { return cli.report(e) }
   output = run(options) catch e { return report_error(2, e.message) }
   io.with_stdout(print => print(output)) catch e {
     return report_error(3, "the output is incomplete: {e}")
