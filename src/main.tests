@@ -970,3 +970,34 @@ test "a file that's called --events isn't taken for a second log" with scenarios
     expect run_command("--events log -- contract --events").stdout.starts_with("T07: met\n")
   })
 }
+
+test "a no-break space after a heading doesn't hide its column" with scenarios {
+  rows = one_poor_period("slowdown")
+  log = event_log([",logged,2026-01-01T00:00:00Z,2026-03-01T00:00:00Z"])
+  with_tool(() => {
+    answer = run_with_log(named_turbine("T07"), rows.replace("status", "status\u{a0}"), log)
+    expect answer.stdout.starts_with("T07: met\n") and answer.stdout.contains("99.00%")
+    expect answer == run_with_log(named_turbine("T07"), rows, log)
+  })
+}
+
+test "unseen characters don't hide the humidity, or give an event to another" with scenarios {
+  rows = sheet(",\u{200b}humidity\u{202f}", [
+    "running,12.5,270,1500,-3,50",
+    "running,12.5,270,2970,-3,50",
+    "running,12.5,270,2970,-3,95",
+    "running,12.5,270,2970,-3,50",
+  ])
+  log = event_log([
+    "T07\u{200b},slowdown,2026-02-01T00:00:00Z,2026-02-01T00:10:00Z",
+    "\u{2060},stopped,2026-02-01T00:30:00Z,2026-02-01T00:40:00Z",
+  ])
+  with_tool(() => {
+    expect run_with_log(named_turbine("T07"), rows, log, "--output audit") == audit_with_lines([
+      "excluded,,slowdown,2",
+      "used,12.50,,",
+      "excluded,,icing_weather,",
+      "excluded,,stopped,3",
+    ])
+  })
+}
