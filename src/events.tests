@@ -1,5 +1,5 @@
 import random
-import ./farms { draw_log, log_to_csv }
+import ./farms { disguised, draw_log, log_to_csv }
 
 const header = "turbine,event,start,end\n"
 
@@ -77,6 +77,50 @@ test "a row applies to its own turbine however it's written, and a blank one to 
   for turbine in ["Mølle", "MølleÅ7", "Molle A7", "Mølle Å70"] {
     expect not Event { ..event, turbine }.applies_to(tested)
   }
+}
+
+test "what can't be seen in either name doesn't change whose a row is" (seed: u64) {
+  var rng = random.new(seed)
+  names = [
+    "",
+    "Mølle Å7",
+    "Mølle A\u{30a}7",
+    "MølleÅ7",
+    "Mølle  Å7",
+    "Mølle-Å7",
+    "Mølle\u{2061} Å7",
+  ]
+  for i, name in names {
+    turbine = disguised(edit rng, name)
+    event = Event { turbine, kind: :iced, start: at("00:00:00"), end: none, line: 2 }
+    expect event.applies_to(disguised(edit rng, "Mølle Å7")) == (i < 3)
+    expect event.applies_to(disguised(edit rng, "")) == (i == 0)
+  }
+}
+
+test "a log's headings and names are matched by what can be seen of them" (seed: u64) {
+  var rng = random.new(seed)
+  log = draw_log(edit rng).first_items(8)
+  var rows = log_to_csv(log, false).lines().map(line => line.split(',').map(cell => Text(cell)))
+  rows.push(["", "", "", ""])
+  for i in 0..rows.size {
+    for edit name in rows[i][..if i == 0 { 4 } else { 1 }] {
+      name = "\"{disguised(edit rng, name)}\""
+    }
+  }
+
+  found = from_csv(rows.map(cells => cells.join(",")).join("\n"))
+  expect found.map(event => (event.applies_to("T0"), event.kind, event.start, event.end))
+    == log.map(event => (event.applies_to("T0"), event.kind, event.start, event.end))
+}
+
+test "names that look the same are listed once, and printed as first written" {
+  log = ["T\u{ad}0\u{a0}6", "t0 6\u{200b}", "\u{feff}T07"].map(turbine => {
+    Event { turbine, kind: :iced, start: at("00:00:00"), end: none, line: 2 }
+  })
+
+  expect count_events(log, "T07")
+    == EventCounts { own: 1, others: 2, other_turbines: ["T\u{ad}0\u{a0}6"] }
 }
 
 test "rows are counted, and each other turbine is named once, as first written" {

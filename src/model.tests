@@ -6,7 +6,7 @@ import ./contract { Contract }
 import ./curve { Point }
 import ./energy { AnnualEnergy }
 import ./events { Event }
-import ./farms { draw_log, draw_readings, farm }
+import ./farms { disguised, draw_log, draw_readings, farm }
 import ./groups { Group }
 import ./guarantee { assess }
 import ./readings { Reading }
@@ -26,8 +26,8 @@ data Model {
 
 fn model(contract: Contract, readings: [Reading], log: [Event]) -> Model {
   rules = contract.rules
-  name = unicode.lower(unicode.trim(contract.turbine.name))
-  own = log.filter(event => event.turbine == "" or unicode.lower(event.turbine) == name)
+  name = plain(contract.turbine.name)
+  own = log.filter(event => plain(event.turbine) == "" or plain(event.turbine) == name)
   fates = List.filled_by(readings.size, i => fate(contract, readings, own, i))
   samples = fates.filter_map(each => if each is :used(sample) { sample } else { none })
   groups = groups_of(contract, samples)
@@ -60,6 +60,12 @@ fn model(contract: Contract, readings: [Reading], log: [Event]) -> Model {
     readings_needed: needed,
     verdict: if needed > 0 { :inconclusive } else if is_met { :met } else { :missed },
   }
+}
+
+fn plain(name: Str) -> Text {
+  ignored = [0xad, 0x200b, 0x200c, 0x200d, 0x200e, 0x200f, 0x2060, 0xfeff]
+  seen = name.char_list().filter(char => not ignored.has(Int(char)))
+  unicode.lower(seen.map(char => if char.is_space() { " " } else { "{char}" }).join("").trim())
 }
 
 fn fate(contract: Contract, readings: [Reading], own: [Event], i: Int) -> Fate {
@@ -247,6 +253,18 @@ fn expect_agreement(contract: Contract, readings: [Reading], log: List<Event>?) 
 test "it agrees with the model on made-up farms" (seed: u64) {
   case = farm(seed)
   expect_agreement(case.contract, case.readings, case.log)
+}
+
+test "unseen characters in the names change nothing in a farm's fates" (seed: u64) {
+  var rng = random.new(seed)
+  case = farm(seed)
+  var log = draw_log(edit rng)
+  fates = assess(case.contract, case.readings, log).fates
+  turbine = Turbine { ..case.contract.turbine, name: disguised(edit rng, "T0") }
+  contract = Contract { ..case.contract, turbine }
+  for edit event in log { event.turbine = disguised(edit rng, event.turbine) }
+  expect assess(contract, case.readings, log).fates == fates
+  expect_agreement(contract, case.readings, log)
 }
 
 // These contracts lean toward the ends of each range.

@@ -1,5 +1,5 @@
 import random
-import ./farms { farm, to_csv }
+import ./farms { disguised, farm, to_csv }
 import ./fixtures { small_contract }
 import ./sheet { MissingColumn }
 
@@ -253,6 +253,19 @@ test "every column is found, whatever its capitals and spaces" (seed: u64, is_da
   expect from_csv(sheet_text(sheet, is_danish)) == readings
 }
 
+// A line break can only be in a cell that's in quotes.
+fn as_cell(text: Str) -> Text {
+  if text.has('\n') or text.has('\r') { "\"{text}\"" } else { text }
+}
+
+test "every column is found, whatever can't be seen in its heading" (seed: u64, is_danish: Bool) {
+  var rng = random.new(seed)
+  readings = farm(seed).readings.first_items(4)
+  var sheet = sheet_with_notes(edit rng, readings, is_danish)
+  for edit name in sheet[0] { name = as_cell(disguised(edit rng, name)) }
+  expect from_csv(sheet_text(sheet, is_danish)) == readings
+}
+
 test "columns that aren't read change nothing, whatever their names" (seed: u64, is_danish: Bool) {
   var rng = random.new(seed)
   readings = farm(seed).readings.first_items(4)
@@ -272,7 +285,7 @@ test "a column that's read can't be there twice" (seed: u64, is_danish: Bool) {
   var rng = random.new(seed)
   var sheet = sheet_with_notes(edit rng, farm(seed).readings.first_items(4), is_danish)
   name = rng.choice(sheet[0].filter(name => name != "note")) else panic("it has eight")
-  twin = each(name, name.upper_ascii(), " {name}")
+  twin = each(name, name.upper_ascii(), " {name}", as_cell(disguised(edit rng, name)))
   column = rng.between(0, sheet[0].size)
   for i in 0..sheet.size {
     sheet[i].insert(column, if i == 0 { twin } else { "" })
@@ -342,7 +355,7 @@ test "any other header further down refuses the file" (seed: u64, is_danish: Boo
   match each(0..5) {
     0 => other.swap(column, (column + rng.between(1, 8)) % 9)
     1 => other[column] = other[column].upper_ascii()
-    2 => other[column].add(each(" ", "_2"))
+    2 => other[column].add(each(" ", "_2", "\u{a0}", "\u{200b}"))
     3 => _ = other.remove(column)
     else => other.insert(column, "")
   }
