@@ -26,6 +26,7 @@
 14. Where the gaps come in the file doesn't change which readings are used.
 15. Only a period that has both a gap and another kind of row is judged differently for its gaps.
 16. No log that I name is left unread while a verdict is given.
+17. Unseen characters, in a heading or a name, never change which readings are used.
 
 ## Other rules
 - Identical rows for one period are used once. If a period's rows differ, all of them are excluded. Gaps
@@ -49,8 +50,13 @@
 - The whole file is refused, with the line, for a time that's unreadable or off the ten-minute marks, an
   unknown status, a row of the wrong length, or a number with the other decimal mark or with any mark
   for thousands, as in 1 300. A row of blank cells is skipped, whatever its length.
+- Where headings or turbines' names are compared, U+00AD, U+200B to U+200F, U+2060 and U+FEFF are ignored,
+  and each white space character counts as one ordinary space. Those are the *unseen characters*. A name
+  with nothing else is blank, and so is a row. Names are still printed with them.
+- Two headings that name the same column that's read refuse the file.
 - A row that repeats the header cell for cell is skipped, with or without a byte order mark before it.
-  Quotes don't matter there, but capitals and spaces do. Any other header refuses the file.
+  Quotes don't matter there, but capitals, spaces and unseen characters do. Any other header refuses the
+  file.
 - A file is refused if stray quotes have made one cell of several rows. A note may have several lines.
 - Power below -5% or above 150% of the curve's highest point is excluded as a meter's fault.
 - So is power that's one of the contract's error codes, once it's rounded to a watt. Both are given as
@@ -89,8 +95,7 @@
 - An unreadable time, an unknown or blank event, an end before its start or a `logged` with no end
   refuses the log, with the line, whichever turbine it's for.
 - A row applies if its turbine is blank or is the tested one. Names are compared without capitals or the
-  spaces around them, and Å is the same whether it's one character or two. A byte order mark before a
-  name isn't part of it. Other rows change no fate.
+  spaces around them, and Å is the same whether it's one character or two. Other rows change no fate.
 - An event includes its start but not its end. One that ends as it starts still includes that moment.
   Recovery is added to the end as it's written, so ten minutes after such an event at 01:00 are over at
   01:10. It isn't added to a `logged` span, or to a `status`. Nor is the start of a `logged` span

@@ -48,7 +48,8 @@ still pass for power, if it's from -5% to 150% of the curve's highest point.
 ### The readings
 A CSV in UTF-8 with these columns, in any order, with or without capitals. Other columns are ignored,
 and may share a name. Semicolons with decimal commas work too, and so do files with the same header,
-joined end to end.
+joined end to end. In a heading or a turbine's name, a no-break space counts as an ordinary one, and
+characters such as a zero-width space or a soft hyphen are ignored.
 
 | Column | Holds |
 |-|-|
@@ -121,7 +122,6 @@ These hold for every contract, list of readings and log for which `assess` retur
 
 - **They start once the files are read, and end before anything is printed.** A `status` or `humidity`
   column whose heading isn't recognized is unknown to them.
-  [REVIEWS.md](REVIEWS.md) has cases where that turns the verdict.
 - **They take the readings and the log as true.** A slowdown that's in neither, a wrong unit or an error
   code that isn't listed can still give the wrong verdict.
 - **They take these steps on trust,** which are only tested: telling by its name whether a row of the log

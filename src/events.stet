@@ -1,6 +1,7 @@
 // The farm's log of slowdowns, stops and icing, and the CSV file that it comes in.
 import time
 import unicode
+import ./names { turbine_key }
 import ./sheet { Heading, Row, RunawayQuote, byte_order_mark, read_rows }
 
 // `logged` isn't something that happened, but a span for which the log is complete.
@@ -18,8 +19,8 @@ pub data Event {
     kind != :logged or end is not none, "a logged span has to have an end"
 
 pub fn Event.applies_to(self, turbine: Str) -> Bool {
-  key = unicode.name_key(@turbine)
-  key.is_empty() or key == unicode.name_key(turbine)
+  key = turbine_key(@turbine)
+  key.is_empty() or key == turbine_key(turbine)
 }
 
 // Whether the log says when it's complete for this turbine.
@@ -34,9 +35,7 @@ pub fn count_events(log: [Event], turbine: Str) -> EventCounts {
   others = log.filter(event => not event.applies_to(turbine))
   var seen = Set<Text>(), other_turbines = List<Text>()
   for event in others {
-    if seen.add(unicode.name_key(event.turbine)) {
-      other_turbines.push(unicode.trim(event.turbine))
-    }
+    if seen.add(turbine_key(event.turbine)) { other_turbines.push(unicode.trim(event.turbine)) }
   }
 
   EventCounts { own: log.size - others.size, others: others.size, other_turbines }

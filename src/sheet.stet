@@ -1,6 +1,7 @@
 // Reads the rows of a CSV file that an operator has exported, and may have joined or edited.
 import csv { DecimalMark }
 import time
+import ./names { as_seen, looks_blank }
 
 // The name is in lower case.
 pub data Heading { name: Str, is_needed: Bool }
@@ -40,8 +41,8 @@ pub fn read_rows<T: Owned, E>(
     }
 
     check_quotes(rows.row, separator, rows.line)
-    if rows.row.all(cell => cell.is_blank()) { continue }  // Its blank cells were in quotes.
-    if rows.row == header { continue }                     // Another export begins here.
+    if rows.row.all(cell => looks_blank(cell)) { continue }  // Its cells were quoted, or unseen.
+    if rows.row == header { continue }                       // Another export begins here.
     parsed.push(parse(Row { line: rows.line, mark, cells: rows.row, positions }))
   }
 
@@ -78,11 +79,11 @@ fn tidied(source: Str) -> Text {
 pub const byte_order_mark = "\u{feff}"
 const spaces_and_separators = ascii_set(" \t,;|")
 
-// Returns where each heading is in the header. Capitals don't matter, or a column headed Pressure
-// would pass for one that was left out. Only columns that aren't read may share a name, which is
-// why this isn't left to `csv.named_reader`.
+// Returns where each heading is in the header. Capitals and unseen characters don't matter, or a
+// column headed Pressure would pass for one that was left out. Only columns that aren't read may
+// share a name, which is why this isn't left to `csv.named_reader`.
 fn find_columns(header: [Text], line: Size, headings: [Heading]) -> List<Int?> {
-  names = header.map(cell => cell.trim().lower_ascii())
+  names = header.map(cell => as_seen(cell).lower_ascii())
   if headings.any(heading => names.count(name => name == heading.name) > 1) {
     fail csv.ParseError { line, kind: :duplicate_column }
   }
