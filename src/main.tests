@@ -1001,3 +1001,11 @@ test "unseen characters don't hide the humidity, or give an event to another" wi
     ])
   })
 }
+
+test "a guarantee that's written as a fraction is refused" with scenarios {
+  message = `contract: "rules.guaranteed_percent": must be 1.01 to 100, and 97% is written 97`
+  with_tool(() => {
+    expect run_on(named_turbine("T07").replace("97", each("0.97", "0.975")), one_poor_period())
+      == refused(message)
+  })
+}
