@@ -2,7 +2,7 @@ import random
 import ./curve { Point, promised_at }
 import ./fixtures { clean_reading }
 import ./guarantee { assess }
-import ./units { MetersPerSecond }
+import ./units { MetersPerSecond, Percent }
 
 const source = """
   \{
@@ -81,6 +81,22 @@ test "a contract that can't be tested is refused" {
   expect refusal("97.5", "101").contains("rules.guaranteed_percent")
   expect refusal("12}", `12, "group_width": 0}`).contains("rules.group_width")
   expect refusal("12}", `12, "min_readings_per_group": 0}`).contains("rules.min_readings_per_group")
+}
+
+test "a guarantee is accepted exactly from 1.01 to 100" {
+  for hundredths in -1_00..=101_00 {
+    answer = refusal("97.5", "{Percent.units(hundredths)}")
+    expect (answer == "accepted") == (1_01 <= hundredths <= 100_00)
+    if hundredths <= 1_00 { expect explains_percent(answer) }
+  }
+}
+
+test "any fraction for a guarantee is explained, however many places it has" (part: u32) {
+  expect explains_percent(refusal("97.5", each("0.{part}", "{part}e-10", "-{part}e20")))
+}
+
+fn explains_percent(message: Str) -> Bool {
+  message.contains("guaranteed_percent") and message.contains("97% is written 97")
 }
 
 test "recovery is a whole number of minutes, up to a day" {
