@@ -31,7 +31,7 @@ The curve has to promise some power between `required_from` and `required_to`.
 
 | In `rules` | Default | Meaning |
 |-|-|-|
-| `guaranteed_percent` | | The share of the promised annual energy that passes |
+| `guaranteed_percent` | | The share of the promised annual energy that passes, from 1.01 to 100. 97% is written 97 |
 | `required_from`, `required_to` | | The wind speeds whose groups have to have enough readings |
 | `group_width` | 0.5 | In m/s |
 | `min_readings_per_group` | 3 | How many readings are enough |

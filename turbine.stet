@@ -65,6 +65,7 @@ pub type Density = air.Density
 pub type PromisedPower = curve.PromisedPower
 pub type AnnualHours = groups.AnnualHours
 pub type PeriodStart = rows.PeriodStart
+pub type Guarantee = terms.Guarantee
 pub type MinHours = terms.MinHours
 pub type MinReadings = terms.MinReadings
 pub type RecoveryMinutes = terms.RecoveryMinutes

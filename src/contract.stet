@@ -2,7 +2,7 @@
 import json { Json }
 import ./air { Density }
 import ./curve { Curve, highest_speed, lowest_speed, promises_power }
-import ./units { Kilowatts, Share, Speed, Temperature }
+import ./units { Kilowatts, Percent, Share, Speed, Temperature }
 import ./wakes { Reach, Turbine }
 
 pub data Contract {
@@ -28,7 +28,7 @@ pub type Shape = F64 where 0.5 <= it <= 10.0
 
 // The defaults for groups, hours and wakes are those of IEC 61400-12-1.
 pub data Rules {
-  guaranteed_percent: Share,
+  guaranteed_percent: Guarantee,
   required_from: Speed,
   required_to: Speed,
   group_width: Width = 0.5,
@@ -42,6 +42,9 @@ pub data Rules {
   recovery_minutes: RecoveryMinutes = 0,  // Added to each slowdown, stop and icing in the log.
 } where required_from <= required_to, "required_from is above required_to"
 
+// One of 1 or less was surely meant as a fraction, and would pass almost any turbine.
+pub type Guarantee = Percent where 1 < it <= 100, "must be 1.01 to 100, and 97% is written 97"
+
 pub type Width = Speed where it > 0
 pub type MinReadings = Int where 1 <= it <= 1_000_000_000
 pub type MinHours = Int where 0 <= it <= 1_000_000_000
@@ -51,5 +54,19 @@ pub Contract is Json
 
 // An unknown field is refused, or a misspelled rule would silently get its default.
 pub fn Contract.from_json(source: [u8]) -> Contract fails json.Error {
-  json.decode_strict<Contract>(source)
+  json.decode_strict<Contract>(source) catch e {
+    // A fraction such as 0.975 is refused for its places, before its range is looked at.
+    if e.path == "rules.guaranteed_percent"
+        and guarantee_in(source) is some(number)
+        and number <= 1.0 {
+      fail json.Error { ..e, reason: "must be 1.01 to 100, and 97% is written 97" }
+    }
+
+    fail e
+  }
+}
+
+fn guarantee_in(source: [u8]) -> F64? {
+  document = json.parse(source) catch _ { return none }
+  document.at("rules").at("guaranteed_percent").as_float()
 }

@@ -107,7 +107,9 @@ fn draw_rules(edit rng: Rng, curve: Curve) -> Rules {
   highest = highest_speed(curve).units
   from = rng.between(lowest_speed(curve).units, highest)
   Rules {
-    guaranteed_percent: Percent.units(rng.between(if rng.chance(0.8) { 90_00 } else { 0 }, 100_00)),
+    guaranteed_percent: Percent.units(
+      rng.between(if rng.chance(0.8) { 90_00 } else { 1_01 }, 100_00)
+    ),
     required_from: MetersPerSecond.units(from),
     required_to: MetersPerSecond.units(rng.between(from, highest)),
     group_width: MetersPerSecond.units(rng.between(1, 3_00)),

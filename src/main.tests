@@ -83,7 +83,7 @@ test "bad input gets a message and no verdict" with scenarios {
     expect run_command("contract typo")
       == refused("readings: line 3: the status isn't running, slowdown, iced or stopped")
     expect run_command("greedy readings")
-      == refused(`contract: "rules.guaranteed_percent": must be 0 to 100`)
+      == refused(`contract: "rules.guaranteed_percent": must be 1.01 to 100, and 97% is written 97`)
     expect run_command("contract nothing") == refused(`readings: "nothing": no such file or folder`)
     expect run_command("contract").exit_code == 2
   })
