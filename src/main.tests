@@ -1009,3 +1009,34 @@ test "a guarantee that's written as a fraction is refused" with scenarios {
       == refused(message)
   })
 }
+
+// T07 has a neighbor at each of these points of a grid, which are 560 m apart.
+fn in_grid(points: [(Int, Int)]) -> Text {
+  neighbors = points.map(((x, y)) => {
+    "\{\"name\": \"N\", \"east\": {x * 560}, \"north\": {y * 560}, \"rotor_diameter\": 112}"
+  })
+
+  named_turbine("T07").replace("[]", "[{neighbors.join(", ")}]")
+}
+
+const all_but_west: List<(Int, Int)> = [(0, 1), (1, 1), (1, 0), (1, -1), (0, -1), (-1, -1), (-1, 1)]
+
+test "a turbine with a wake in every direction is refused, whatever the readings" with scenarios {
+  with_tool(() => {
+    expect run_on(in_grid(all_but_west + [(-1, 0)]), each(one_poor_period(), sheet("", [])))
+      == refused("contract: no wind direction is free of the neighbors' wakes")
+  })
+}
+
+test "with one side open, the wind from there is used" with scenarios {
+  rows = sheet("", [
+    "running,12.5,247.4,1500,10",
+    "running,12.5,247.5,2970,10",
+    "running,12.5,292.5,2970,10",
+    "running,12.5,292.6,2970,10",
+  ])
+  with_tool(() => {
+    expect run_on(in_grid(all_but_west).replace("97", "1.01"), rows, "--output audit")
+      == audit(["excluded,,wake", "used,12.50,", "used,12.50,", "excluded,,wake"])
+  })
+}
