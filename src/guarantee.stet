@@ -16,6 +16,7 @@ import ./screening {
   used_samples,
 }
 import ./timeline { has_own_rows_of, same_rows_give_same_findings }
+import ./units { Degrees }
 import ./verdict {
   Verdict, fewest_readings, has_enough_evidence, judge, readings_needed, shortfall,
 }
@@ -95,6 +96,11 @@ pub fn assess(contract: Contract, readings: [Reading], log: List<Event>? = none)
       is_near(contract.turbine, neighbor, rules.wake_reach_diameters)
         and sector == disturbed_sector(contract.turbine, neighbor)
     }
+  }
+
+  // Some wind is free of wakes, or the hours that are asked for could never come.
+  claim any tenths in 0..3600 {
+    every sector in result.sectors { not sector.covers(Degrees.units(tenths)) }
   }
 
   // Good evidence isn't thrown away, and nothing else is used.

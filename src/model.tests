@@ -1,5 +1,6 @@
 // The rules in NOTES.md, worked out slowly for any contract. The model uses the library's types but
 // calls none of its functions, so keep it apart from them however alike they look.
+import json
 import random
 import unicode
 import ./contract { Contract }
@@ -7,11 +8,14 @@ import ./curve { Point }
 import ./energy { AnnualEnergy }
 import ./events { Event }
 import ./farms { disguised, draw_log, draw_readings, farm }
+import ./fixtures { clean_reading, small_contract }
 import ./groups { Group }
 import ./guarantee { assess }
 import ./readings { Reading }
 import ./screening { Fate, Reason, Sample }
-import ./units { Direction, Hours, KilowattHours, Kilowatts, MetersPerSecond, Share, Speed }
+import ./units {
+  Degrees, Direction, Hours, KilowattHours, Kilowatts, Meters, MetersPerSecond, Share, Speed,
+}
 import ./verdict { Verdict }
 import ./wakes { Turbine }
 
@@ -272,6 +276,59 @@ test "it agrees with the model on any contract" (contract: Contract, seed: u64) 
   var rng = random.new(seed)
   readings = draw_readings(edit rng, contract)
   expect_agreement(contract, readings, each(none, draw_log(edit rng).reversed()))
+}
+
+fn neighbor_at(bearing: F64, distance: F64) -> Turbine {
+  Turbine {
+    name: "N",
+    east: Meters.units(rounded(bearing.to_radians().sin() * distance * 100.0)),
+    north: Meters.units(rounded(bearing.to_radians().cos() * distance * 100.0)),
+    rotor_diameter: 100,
+  }
+}
+
+// Returns the free directions, once the contract is seen to be accepted exactly if there are any.
+fn expect_refused_unless_free(neighbors: List<Turbine>) -> List<Int> {
+  lone = Contract { ..small_contract(), neighbors: [] }
+  free = List.filled_by(3600, tenths => tenths).filter(tenths => {
+    not neighbors.any(neighbor => is_upwind(lone, neighbor, Degrees.units(tenths)))
+  })
+
+  entries = neighbors.map(each => {
+    "\{\"name\": \"N\", \"east\": {each.east}, \"north\": {each.north}, \"rotor_diameter\": 100}"
+  })
+
+  text = json.encode(lone).replace("[]", "[{entries.join(", ")}]")
+  contract = Contract.from_json(text) catch e {
+    expect free.is_empty() and "{e}".contains("no wind direction is free")
+    return free
+  }
+
+  expect contract.neighbors == neighbors and not free.is_empty()
+  reading = Reading { ..clean_reading(0, 8, 900), wind_direction: Degrees.units(free[0]) }
+  expect assess(contract, [reading]).fates[0] is :used(_)
+  free
+}
+
+// Some of the neighbors are beyond the reach.
+test "a crowded farm's contract is accepted exactly if some wind is free" (seed: u64) {
+  var rng = random.new(seed)
+  neighbors = List.filled_by(each(20, 40, 80), _ => {
+    neighbor_at(360.0 * rng.float(), 100.0 + 2400.0 * rng.float())
+  })
+
+  _ = expect_refused_unless_free(neighbors)
+}
+
+// Eight neighbors stand in a ring. At five diameters, a wake takes 26.465 degrees to each side.
+test "one free direction is enough, wherever it is" (drawn: Direction) {
+  tenths = each(0, 3599, drawn.units)
+  (margin, free): (F64, List<Int>) = each((26.615, [tenths]), (26.515, []))
+  ring = List.filled_by(8, i => {
+    neighbor_at(F64(tenths) / 10.0 + margin + F64(i) * (360.0 - 2.0 * margin) / 7.0, 500.0)
+  })
+
+  expect expect_refused_unless_free(ring) == free
 }
 
 test "the made-up farms reach every verdict and every reason" {
