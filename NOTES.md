@@ -27,6 +27,7 @@
 15. Only a period that has both a gap and another kind of row is judged differently for its gaps.
 16. No log that I name is left unread while a verdict is given.
 17. Unseen characters, in a heading or a name, never change which readings are used.
+18. A contract that's accepted leaves some wind direction free of wakes.
 
 ## Other rules
 - Identical rows for one period are used once. If a period's rows differ, all of them are excluded. Gaps

@@ -27,7 +27,8 @@ it went to a pipe that was closed). `--events FILE` adds [the farm's event log](
 ### The contract
 See [example/contract.json](example/contract.json). Positions and diameters are in meters on a flat
 map such as UTM, speeds in m/s and power in kW. `annual_wind` is the site's Weibull distribution.
-The curve has to promise some power between `required_from` and `required_to`.
+The curve has to promise some power between `required_from` and `required_to`, and the neighbors'
+wakes have to leave some wind direction free, if only a tenth of a degree.
 
 | In `rules` | Default | Meaning |
 |-|-|-|
@@ -135,6 +136,7 @@ These hold for every contract, list of readings and log for which `assess` retur
 - A listed error code never counts as power, for or against the turbine.
 - Cold air is used only if its recorded humidity is above 1% and below the contract's icing limit.
 - Every neighbor within the contract's reach has a wake sector, and there are no other sectors.
+  Together they leave some direction free. That's checked as each contract is read or made.
 - A reading is used exactly when all of these hold:
   - It says `running`, and has the values that are needed.
   - It's outside icing weather and every wake sector.

@@ -3,7 +3,7 @@ import json { Json }
 import ./air { Density }
 import ./curve { Curve, highest_speed, lowest_speed, promises_power }
 import ./units { Kilowatts, Percent, Share, Speed, Temperature }
-import ./wakes { Reach, Turbine }
+import ./wakes { Reach, Turbine, disturbed_sectors, leaves_free_wind }
 
 pub data Contract {
   turbine: Turbine,
@@ -18,7 +18,9 @@ pub data Contract {
       and rules.required_to <= highest_speed(power_curve),
     "the required wind speeds have to be within the power curve",
     promises_power(power_curve, rules.required_from, rules.required_to),
-    "the power curve promises nothing at the required wind speeds"
+    "the power curve promises nothing at the required wind speeds",
+    leaves_free_wind(disturbed_sectors(turbine, neighbors, rules.wake_reach_diameters)),
+    "no wind direction is free of the neighbors' wakes"
 
 // How wind speeds at hub height are spread over a year: the A and k of a Weibull distribution.
 pub data AnnualWind { weibull_scale: Scale, weibull_shape: Shape }

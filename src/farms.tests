@@ -10,7 +10,7 @@ import ./units {
   Celsius, Degrees, Hectopascals, Kilowatts, Meters, MetersPerSecond, Percent, Power, Share, Speed,
   Temperature,
 }
-import ./wakes { Turbine }
+import ./wakes { Turbine, disturbed_sectors, leaves_free_wind }
 
 pub data Farm { contract: Contract, readings: List<Reading>, log: List<Event>? }
 
@@ -80,7 +80,8 @@ fn draw_contract(edit rng: Rng) -> Contract {
   }
 
   rules = draw_rules(edit rng, power_curve)
-  if not promises_power(power_curve, rules.required_from, rules.required_to) {
+  if not promises_power(power_curve, rules.required_from, rules.required_to)
+      or not leaves_free_wind(disturbed_sectors(turbine, neighbors, rules.wake_reach_diameters)) {
     return draw_contract(edit rng)  // That one would be refused.
   }
 

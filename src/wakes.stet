@@ -23,6 +23,12 @@ pub fn Sector.covers(self, direction: Direction) -> Bool {
 // How far it is clockwise from one direction to another, in tenths of a degree.
 spec fn turn(start: Direction, end: Direction) -> Int { (end.units - start.units).floor_mod(3600) }
 
+pub fn leaves_free_wind(sectors: [Sector]) -> Bool {
+  any tenths in 0..3600 {
+    sectors.all(sector => not sector.covers(Degrees.units(tenths)))
+  }
+}
+
 pub fn Turbine.stands_apart_from(self, other: Turbine) -> Bool {
   @east != other.east or @north != other.north
 }
