@@ -1040,3 +1040,26 @@ test "with one side open, the wind from there is used" with scenarios {
       == audit(["excluded,,wake", "used,12.50,", "used,12.50,", "excluded,,wake"])
   })
 }
+
+test "commas in the headings that aren't read don't hide the semicolons" with scenarios {
+  plain = one_poor_period().replace(",", ";").replace(".", ",")
+  quote = each("", `"`)
+  headings = List.filled_by(6, i => ";{quote}Bearing {i + 1}, temperature, mean{quote}").join("")
+  wide = plain
+    .replace("temperature", "temperature{headings}")
+    .replace(";10\n", ";10{";41,5".repeat(6)}\n")
+  with_tool(() => {
+    answer = run_on(named_turbine("T07"), wide)
+    expect answer.stdout.starts_with("T07: missed\n") and answer.stdout.contains("86.75%")
+    expect answer == run_on(named_turbine("T07"), plain)
+  })
+}
+
+test "commas in a log's note don't hide its semicolons" with scenarios {
+  note = "\"Service, gear\nOil, filter\nDone, JH\""
+  log = "turbine;event;start;end;note\n{slowed_first.replace(",", ";")};{note}\n"
+  with_tool(() => {
+    expect run_with_log(named_turbine("T07"), one_poor_period(), log, "--output audit")
+      == audit_with_lines(["excluded,,slowdown,2", "used,12.50,,", "used,12.50,,", "used,12.50,,"])
+  })
+}
