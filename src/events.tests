@@ -1,5 +1,5 @@
 import random
-import ./farms { disguised, draw_log, log_to_csv }
+import ./farms { cluttered, disguised, draw_log, log_to_csv }
 
 const header = "turbine,event,start,end\n"
 
@@ -136,6 +136,14 @@ test "a log is read back, in either form" (seed: u64, is_danish: Bool) {
   var rng = random.new(seed)
   log = draw_log(edit rng)
   expect from_csv(log_to_csv(log, is_danish)) == log
+}
+
+test "a log's other columns never change its separator" (seed: u64) {
+  var rng = random.new(seed)
+  log = draw_log(edit rng).first_items(each(0, 1, 4, 30))
+  found = from_csv(cluttered(edit rng, log_to_csv(log, false), each(",", ";", "\t", "|")))
+  expect found.map(event => Event { ..event, line: 0 })
+    == log.map(event => Event { ..event, line: 0 })
 }
 
 test "ditto marks for the turbine don't hide a row" {

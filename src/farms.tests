@@ -277,6 +277,28 @@ pub fn log_to_csv(log: [Event], is_danish: Bool) -> Text {
   if is_danish { text.replace(",", ";") } else { text }
 }
 
+// Rewrites a file in English form with this separator, and adds columns that aren't read. Their
+// headings and cells are full of every separator, and in quotes where they have to be.
+pub fn cluttered(edit rng: Rng, file: Str, separator: Str) -> Text {
+  point = if separator == ";" { "," } else { "." }
+  var rows = file.lines().map(line => {
+    line.split(',').map(cell => if cell.has(':') { Text(cell) } else { cell.replace(".", point) })
+  })
+
+  for _ in 0..rng.between(0, 8) {
+    column = rng.between(0, rows[0].size)
+    other = rng.choice([",", ";", "\t", "|"]) else panic("there are four")
+    line = List.filled(rng.between(1, 12), "x").join(other)
+    for edit row in rows {
+      note = if rng.chance(0.1) { "{line}\n{line}\n{line}" } else { line }
+      is_quoted = note.contains(separator) or note.has('\n') or rng.chance(0.1)
+      row.insert(column, if is_quoted { "\"{note}\"" } else { note })
+    }
+  }
+
+  rows.map(cells => cells.join(separator)).join("\n")
+}
+
 fn time_cell(moment: Moment, places: Int, is_danish: Bool) -> Text {
   (offset, zone): (Duration, Str) = if is_danish { (2h, "+02:00") } else { (0s, "Z") }
   time.Timestamp.of(moment + offset).format_fixed(places).replace("Z", zone)

@@ -1,5 +1,5 @@
 import random
-import ./farms { disguised, farm, to_csv }
+import ./farms { cluttered, disguised, farm, to_csv }
 import ./fixtures { small_contract }
 import ./sheet { MissingColumn }
 
@@ -279,6 +279,23 @@ test "columns that aren't read change nothing, whatever their names" (seed: u64,
   }
 
   expect from_csv(sheet_text(sheet, is_danish)) == readings
+}
+
+test "the other columns never change the separator, or the decimal mark" (seed: u64) {
+  var rng = random.new(seed)
+  readings = farm(seed).readings.first_items(each(0, 1, 4, 30))
+  text = cluttered(edit rng, to_csv(readings, false), each(",", ";", "\t", "|"))
+  expect from_csv(text) == readings
+}
+
+test "a header that has its columns by two separators, or by none, leaves it to the rows" {
+  names = header.trim()
+  row = "2026-01-31T22:50:00Z,running,8.25,270,1500.5,-1.5,75"
+  (danish_names, danish_row) = (names.replace(",", ";"), row.replace(",", ";").replace(".", ","))
+  expect from_csv("{names},;{danish_names}\n{row},") == [typical()]
+  expect from_csv("{danish_names};,{names}\n{danish_row};") == [typical()]
+  expect refusal("{danish_names.replace("power", "kw")}\n{danish_row}")
+    == "there's no column called power"
 }
 
 test "a column that's read can't be there twice" (seed: u64, is_danish: Bool) {
