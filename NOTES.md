@@ -55,6 +55,9 @@
   and each white space character counts as one ordinary space. Those are the *unseen characters*. A name
   with nothing else is blank, and so is a row. Names are still printed with them.
 - Two headings that name the same column that's read refuse the file.
+- The separator is whichever of comma, semicolon, tab and bar gives the header its required columns. If
+  none does, or several do, it's guessed from the first 20 rows. With semicolons the decimal mark is a
+  comma, and otherwise a point.
 - A row that repeats the header cell for cell is skipped, with or without a byte order mark before it.
   Quotes don't matter there, but capitals, spaces and unseen characters do. Any other header refuses the
   file.

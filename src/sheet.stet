@@ -28,7 +28,7 @@ pub fn read_rows<T: Owned, E>(
   parse: fn(Row) -> T fails E,
 ) -> List<T> {
   text = tidied(source)
-  separator = csv.guess_separator(text)
+  separator = find_separator(text, headings)
   mark: DecimalMark = if separator == ';' { :comma } else { :point }
   var rows = csv.reader(text, separator), parsed = List<T>()
   header = if rows.next() { copy rows.row } else { List<Text>() }
@@ -79,11 +79,29 @@ fn tidied(source: Str) -> Text {
 pub const byte_order_mark = "\u{feff}"
 const spaces_and_separators = ascii_set(" \t,;|")
 
-// Returns where each heading is in the header. Capitals and unseen characters don't matter, or a
-// column headed Pressure would pass for one that was left out. Only columns that aren't read may
-// share a name, which is why this isn't left to `csv.named_reader`.
+const separators: List<csv.Separator> = [',', ';', '\t', '|']
+
+// The header decides if it can, since the commas in a note or another heading can mislead a guess.
+fn find_separator(text: Str, headings: [Heading]) -> csv.Separator {
+  fitting = separators.filter(separator => has_needed_columns(text, separator, headings))
+  if fitting.size == 1 { fitting[0] } else { csv.guess_separator(text) }
+}
+
+fn has_needed_columns(text: Str, separator: csv.Separator, headings: [Heading]) -> Bool {
+  var rows = csv.reader(text, separator)
+  _ = rows.next() catch _ { return false }  // Its quotes make no sense with this separator.
+  names = column_names(rows.row)
+  headings.all(heading => not heading.is_needed or names.has(heading.name))
+}
+
+// Capitals and unseen characters don't matter, or a column headed Pressure would pass for one that
+// was left out.
+fn column_names(header: [Text]) -> List<Text> { header.map(cell => as_seen(cell).lower_ascii()) }
+
+// Returns where each heading is in the header. Only columns that aren't read may share a name,
+// which is why this isn't left to `csv.named_reader`.
 fn find_columns(header: [Text], line: Size, headings: [Heading]) -> List<Int?> {
-  names = header.map(cell => as_seen(cell).lower_ascii())
+  names = column_names(header)
   if headings.any(heading => names.count(name => name == heading.name) > 1) {
     fail csv.ParseError { line, kind: :duplicate_column }
   }
