@@ -16,11 +16,10 @@ import ./screening {
   used_samples,
 }
 import ./timeline { has_own_rows_of, same_rows_give_same_findings }
-import ./units { Degrees }
 import ./verdict {
   Verdict, fewest_readings, has_enough_evidence, judge, readings_needed, shortfall,
 }
-import ./wakes { Sector, disturbed_sector, disturbed_sectors, is_near }
+import ./wakes { Sector, disturbed_sector, disturbed_sectors, has_free_direction, is_near }
 
 pub data Assessment {
   verdict: Verdict,
@@ -99,9 +98,7 @@ pub fn assess(contract: Contract, readings: [Reading], log: List<Event>? = none)
   }
 
   // Some wind is free of wakes, or the hours that are asked for could never come.
-  claim any tenths in 0..3600 {
-    every sector in result.sectors { not sector.covers(Degrees.units(tenths)) }
-  }
+  claim has_free_direction(result.sectors)
 
   // Good evidence isn't thrown away, and nothing else is used.
   claim every i in 0..readings.size {

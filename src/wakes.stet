@@ -23,7 +23,17 @@ pub fn Sector.covers(self, direction: Direction) -> Bool {
 // How far it is clockwise from one direction to another, in tenths of a degree.
 spec fn turn(start: Direction, end: Direction) -> Int { (end.units - start.units).floor_mod(3600) }
 
+// Some direction is in none of the sectors.
+pub spec fn has_free_direction(sectors: [Sector]) -> Bool {
+  opaque
+  any direction: Direction {
+    every sector in sectors { not sector.covers(direction) }
+  }
+}
+
 pub fn leaves_free_wind(sectors: [Sector]) -> Bool {
+  claim result == has_free_direction(sectors)
+
   any tenths in 0..3600 {
     sectors.all(sector => not sector.covers(Degrees.units(tenths)))
   }
