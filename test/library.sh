@@ -68,6 +68,39 @@ test "a log can be made in code" {
   expect assessment.events?.own == 1
 }
 
+test "unseen characters don't change a heading, or a name that's made in code" {
+  contract = Contract.from_json(contract_json.replace("T07", "\u{feff}T07"))
+  readings = turbine.readings_from_csv(readings_csv.replace("humidity", "humidity\u{a0}"), contract)
+  expect readings == turbine.readings_from_csv(readings_csv, contract)
+  start = readings[0].start
+  order = turbine.Event { turbine: "T\u{ad}07", kind: :slowdown, start, end: start, line: 2 }
+  expect turbine.assess(contract, readings, [order]).fates[0] == :excluded(:slowdown)
+}
+
+fn refusal(contract: Str) -> Text {
+  _ = Contract.from_json(contract) catch e { return "{e}" }
+  "accepted"
+}
+
+test "a fraction for a guarantee is refused, and so is a farm with no free wind" {
+  expect turbine.Guarantee.of(turbine.Percent.units(97)) is none
+  expect refusal(contract_json.replace(`percent": 97`, `percent": 0.97`)).contains("is written 97")
+
+  tested = Contract.from_json(contract_json).turbine
+  ring = [(1, 0), (0, 1), (-1, 0), (0, -1)].map(((x, y)) => {
+    (east, north) = (tested.east + turbine.Meters(x * 100), tested.north + turbine.Meters(y * 100))
+    "\{\"name\": \"N\", \"east\": {east}, \"north\": {north}, \"rotor_diameter\": 112},"
+  })
+
+  crowded = contract_json.replace(`"neighbors": [`, `"neighbors": [` + ring.join(""))
+  expect refusal(crowded).contains("no wind direction is free")
+}
+
+test "commas in a note don't hide a log's semicolons" {
+  log = "turbine;event;start;end;note\nT07;iced;2026-01-04T00:00:00Z;;\"a, b\nc, d\ne, f\"\n"
+  expect turbine.events_from_csv(log).size == 1
+}
+
 test "a gap that's made in code doesn't cancel its reading" {
   contract = Contract.from_json(contract_json)
   readings = turbine.readings_from_csv(readings_csv, contract)
