@@ -1,12 +1,7 @@
 # Notes
 
 ## Open questions
-- **Should a gap that's marked `slowdown` or `iced` still cost its period?** The ticket on gaps says that
-  the other rows are judged as if the gaps weren't there. But that gap may be the only record of the
-  order or the ice, and rules 2 and 3 outrank the ticket. So a reading that would be used beside such a
-  gap stays `conflicting`. If the mark is wrong, delete that gap.
-- **Should a gap that's marked `stopped` cost its period too?** No rule below says so, so it doesn't, and
-  a fetched reading that says `running` is used. If the turbine did stop, that counts against it.
+None.
 
 ## Rules that must always hold
 1. Every reading is either used once or excluded with a reason. No ten minutes are counted twice.
@@ -50,7 +45,9 @@
   that differ only in such a humidity still contradict each other.
 - The whole file is refused, with the line, for a time that's unreadable or off the ten-minute marks, an
   unknown status, a row of the wrong length, or a number with the other decimal mark or with any mark
-  for thousands, as in 1 300. A row of blank cells is skipped, whatever its length.
+  for thousands, as in 1 300.
+- A row of blank cells is skipped, whatever its length. But one with quotes, or with unseen characters
+  other than spaces and tabs, refuses the file if it's short or long, or comes before the header.
 - Where headings or turbines' names are compared, U+00AD, U+200B to U+200F, U+2060 and U+FEFF are ignored,
   and each white space character counts as one ordinary space. Those are the *unseen characters*. A name
   with nothing else is blank, and so is a row. Names are still printed with them.
@@ -62,12 +59,16 @@
   Quotes don't matter there, but capitals, spaces and unseen characters do. Any other header refuses the
   file.
 - A file is refused if stray quotes have made one cell of several rows. A note may have several lines.
+  But such a note is refused too, though it's properly quoted, if it holds a time that stands alone
+  between separators or line breaks, since it can't be told from rows that were run together.
 - Power below -5% or above 150% of the curve's highest point is excluded as a meter's fault.
 - So is power that's one of the contract's error codes, once it's rounded to a watt. Both are given as
   `implausible_power`. But power beyond ±100,000 kW is impossible, so it's `missing_value`, listed or
   not. A code beyond ±9 × 10¹⁵ kW needn't be listed, and is too large for a contract to hold.
 - A contract is refused if its promise, rounded down to a watt, is zero at every required wind speed.
   Otherwise, where nothing was promised in the compared readings, giving nothing meets it.
+- A contract is refused if its guarantee is 1 or less, or if its wake sectors cover every tenth of a
+  degree. Code that makes such a contract doesn't compile, or panics, as for its other conditions.
 - Wind below the curve's first point or above its last is excluded. Between points the promise is linear.
 - Readings are rounded to 0.01 m/s, a watt, 0.1 degree, 0.1 °C, 0.01% humidity and 0.1 hPa. A contract
   with finer numbers than these, or with an unknown field, is refused.

@@ -117,6 +117,25 @@ For a log, call `events_from_csv(text)` or make a list of `Event`s, each with th
 should give for it. Pass that log to both `readings_from_csv(text, contract, log)` and
 `assess(contract, readings, log)`. A `match` that names every `Reason` needs an arm for `:not_logged`.
 
+## What can still cost a verdict
+The data is taken as true, so check it for these:
+
+- **A stuck wind speed** isn't noticed. Full power at a wind that's stuck low can pass a poor turbine.
+- **An event left open in an earlier export** never ends, even if a later row gives its end. Every
+  reading after its start is excluded, and more hours won't help. Delete the open row when you join logs.
+- **Wrong units** are mostly not noticed.
+  - Positions in degrees put the neighbors centimeters away, so the wakes are wrong and a good turbine
+    can fail. Power in MW fails it too.
+  - Pressure in kPa, and the negative half of directions from -180 to 180, count as missing.
+  - On a humidity scale from 0 to 1, a reading of 1.01 counts as dry air, and lets icing through.
+- **A misnamed optional column** is ignored. That's `humidity`, and with a `logged` span `status` too, when
+  every row counts as `running`. A humidity that's written like `85%` counts as not recorded.
+- **Another turbine's readings** count as this one's, since a `turbine` column there isn't read.
+- **A slowdown that isn't recorded,** or is logged under a misspelled name, counts against the turbine. So
+  does a stop that only a gap tells of, if the fetched reading says `running`.
+- **An error code that isn't listed,** or a number that's cut short at a file's end, can pass for power.
+  A row of error codes isn't a gap, so it conflicts with the reading that's fetched for its period.
+
 ## What's proved
 These hold for every contract, list of readings and log for which `assess` returns. The claims are in
 [src/guarantee.stet](src/guarantee.stet), and on the functions that they name. They all have three limits:
@@ -195,6 +214,11 @@ checked as it's read or made.
   against the assessment.
 - Files are read with stray quotes, blank rows, repeated headers, extra columns, capitals in the header
   and numbers in many forms. No row or number may be lost without the file being refused.
+- Headings and names are tried with every kind of white space and each ignored character. Both files are
+  tried with commas, semicolons, tabs and bars, and with all four in the columns that aren't read.
+- Command lines with up to three logs are refused exactly if they name more than one.
+- Every guarantee from -1 to 101 is tried. Crowded farms are accepted exactly if the model finds a free
+  direction.
 - Without a log, a file is refused for lacking a column exactly if no reading could be used without it.
 - On curves that are zero in places, a contract is accepted exactly if it fails a turbine that gives
   nothing at every required speed.

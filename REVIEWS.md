@@ -1,4 +1,7 @@
 # Reviews
+Bugs 1, 2, 3, 5, 6 and 7 below have since been fixed, as have the guarantee of 0.97 and the names that only
+look the same. The owner has left the rest as it is. NOTES.md admits bugs 4 and 8, and README.md lists what
+can still cost a verdict.
 
 ## 2027-01-07, at d2090ae
 

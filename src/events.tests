@@ -176,3 +176,18 @@ test "a damaged log is read or refused, without a panic" (position: u16, byte: u
   bytes[Int(position) % bytes.size] = byte
   _ = from_csv(bytes.utf8_lossy()) catch _ { return }
 }
+
+test "a note of several lines is refused only if a time stands alone in it" {
+  row = "turbine,event,start,end,note\nT07,iced,2026-02-01T00:00:00Z,,"
+  expect refusal(row + "\"By phone, 2026-01-31T16:00:00Z\nConfirmed\"")
+    == "line 2: a quote runs on into the next row"
+  expect refusal(row + "\"By phone at 2026-01-31T16:00:00Z\nConfirmed\"") == "accepted"
+}
+
+test "a blank row with quotes or unseen characters is refused if it's short or comes first" {
+  cell = each(`""`, "\u{a0}", "\u{ad}")
+  expect refusal(header + "{cell},,,") == "accepted"
+  expect refusal(header + "{cell},")
+    == "a row has a different number of cells than the header, on line 2"
+  expect refusal("{cell},,,\n" + header) == "there's no column called turbine"
+}
