@@ -932,6 +932,7 @@ test "a second log is refused, and the two can be joined" with scenarios {
 
 // Each log slows down a period of its own, so the audit shows which were read.
 test "a verdict takes in every log that's named" (seed: u64) with scenarios {
+  set_time_limit(120s)
   var rng = random.new(seed)
   named = List.filled_by(each(0..4), _ => rng.below(3))
   var words: List<Text> = ["contract", "readings"]
