@@ -57,6 +57,7 @@ pub fn group_samples(contract: Contract, samples: [Sample]) -> List<Group> {
   var groups = List.filled_by(last - first + 1, k => empty_group(contract, first + k))
   for at, sample in samples {
     invariant groups.size == last - first + 1
+    invariant groups.sum(group => group.samples.size) == at
     invariant every k, group in groups {
       group.number == first + k
         and group.center == width * group.number
