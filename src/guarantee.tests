@@ -25,7 +25,7 @@ test "a turbine scores the share of its promise that it gives" {
   expect assessment.verdict == if percent >= 95 { :met } else { :missed }
 }
 
-// This is why rule 6 in NOTES.md says two watts.
+// This is why rule 9 in NOTES.md says two watts.
 test "the rounding of the means can pass a turbine that's one watt short, but not two" {
   power_curve = [Point { wind_speed: 6, power: 600 }, Point { wind_speed: 8, power: 600.2 }]
   rules = Rules { ..small_rules, guaranteed_percent: 100, required_from: 7 }

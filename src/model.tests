@@ -1,5 +1,5 @@
-// The rules in NOTES.md, worked out slowly for any contract. The model uses the library's types but
-// calls none of its functions, so keep it apart from them however alike they look.
+// The rules in README.md and NOTES.md, worked out slowly for any contract. The model uses the
+// library's types but calls none of its functions, so keep it apart however alike they look.
 import json
 import random
 import unicode
@@ -83,7 +83,7 @@ fn fate(contract: Contract, readings: [Reading], own: [Event], i: Int) -> Fate {
   position = readings[..i].count(earlier => others.has(earlier))
   outcome = fate_among(contract, others, own, position)
 
-  // Rules 2 and 3 hold even if only a gap tells of the order or the ice.
+  // Rule 2 holds even if only a gap tells of the order or the ice.
   is_ruled_out = gaps.any(row => row.status == :slowdown or row.status == :iced)
   if outcome is :used(_) and is_ruled_out { :excluded(:conflicting) } else { outcome }
 }
