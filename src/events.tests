@@ -1,15 +1,12 @@
 import random
-import ./farms { cluttered, disguised, draw_log, log_to_csv }
+import ./csv_files { Grid, cluttered, log_to_csv, refusal }
+import ./disguises { disguised }
+import ./farms { draw_log }
 
 const header = "turbine,event,start,end\n"
 
 fn at(clock: Str) -> Moment {
   time.parse("2026-02-01T{clock}Z") else panic("that's a time")
-}
-
-fn refusal(text: Str) -> Text {
-  _ = from_csv(text) catch e { return "{e}" }
-  "accepted"
 }
 
 test "a row's times may be off the marks, and its end may be blank" {
@@ -58,12 +55,12 @@ test "a row that can't be understood refuses the log, whichever turbine it's for
     ("iced,2026-02-01T00:30:00Z,2026-02-01T01:29:59+01:00", :ends_before_start),
     ("logged,2026-02-01T00:00:00Z,", :logged_without_end),
   )
-  expect refusal(header + "\n{each("", "T06")},{row}") == "line 3: {problem.message}"
+  expect refusal(:events, header + "\n{each("", "T06")},{row}") == "line 3: {problem.message}"
 }
 
 test "the log has to have all four columns, but needn't have rows" {
   name = each("turbine", "event", "start", "end")
-  expect refusal(header.replace(name, "note")) == "there's no column called {name}"
+  expect refusal(:events, header.replace(name, "note")) == "there's no column called {name}"
   expect from_csv(header).is_empty()
 }
 
@@ -101,15 +98,15 @@ test "what can't be seen in either name doesn't change whose a row is" (seed: u6
 test "a log's headings and names are matched by what can be seen of them" (seed: u64) {
   var rng = random.new(seed)
   log = draw_log(edit rng).first_items(8)
-  var rows = log_to_csv(log, false).lines().map(line => line.split(',').map(cell => Text(cell)))
-  rows.push(["", "", "", ""])
-  for i in 0..rows.size {
-    for edit name in rows[i][..if i == 0 { 4 } else { 1 }] {
+  var grid = Grid.of(log_to_csv(log, false))
+  grid.rows.push(["", "", "", ""])
+  for i in 0..grid.rows.size {
+    for edit name in grid.rows[i][..if i == 0 { 4 } else { 1 }] {
       name = "\"{disguised(edit rng, name)}\""
     }
   }
 
-  found = from_csv(rows.map(cells => cells.join(",")).join("\n"))
+  found = from_csv(grid.to_text())
   expect found.map(event => (event.applies_to("T0"), event.kind, event.start, event.end))
     == log.map(event => (event.applies_to("T0"), event.kind, event.start, event.end))
 }
@@ -148,26 +145,24 @@ test "a log's other columns never change its separator" (seed: u64) {
 
 test "ditto marks for the turbine don't hide a row" {
   row = "\",slowdown,2026-02-01T00:00:00Z,\n"
-  expect refusal(header + row + row) == "line 2: a quote runs on into the next row"
+  expect refusal(:events, header + row + row) == "line 2: a quote runs on into the next row"
 }
 
 test "a quote that runs on from the header doesn't hide the only row" {
   text = "turbine,event,start,end,\"note\nT07\",iced,2026-02-01T00:00:00Z,,note"
-  expect refusal(text) == "line 1: a quote runs on into the next row"
+  expect refusal(:events, text) == "line 1: a quote runs on into the next row"
 }
 
 test "no event is lost, wherever two stray quotes fall" (seed: u64) {
   var rng = random.new(seed)
   log = draw_log(edit rng).first_items(4)
-  var rows =
-    log_to_csv(log, false).lines().map(line => { "{line},note".split(',').map(cell => Text(cell)) })
-
-  first = rng.below(rows.size)
-  last = rng.between(first, rows.size - 1)
+  var grid = Grid.of(log_to_csv(log, false).replace("\n", ",note\n"))
+  first = rng.below(grid.rows.size)
+  last = rng.between(first, grid.rows.size - 1)
   column = rng.below(5)
-  rows[first][column].insert(0, `"`)
-  rows[last][if rng.chance(0.8) { column } else { rng.below(5) }].add(`"`)
-  found = from_csv(rows.map(cells => cells.join(",")).join("\n")) catch _ { return }
+  grid.rows[first][column].insert(0, `"`)
+  grid.rows[last][if rng.chance(0.8) { column } else { rng.below(5) }].add(`"`)
+  found = from_csv(grid.to_text()) catch _ { return }
   expect found == log
 }
 
@@ -179,15 +174,15 @@ test "a damaged log is read or refused, without a panic" (position: u16, byte: u
 
 test "a note of several lines is refused only if a time stands alone in it" {
   row = "turbine,event,start,end,note\nT07,iced,2026-02-01T00:00:00Z,,"
-  expect refusal(row + "\"By phone, 2026-01-31T16:00:00Z\nConfirmed\"")
+  expect refusal(:events, row + "\"By phone, 2026-01-31T16:00:00Z\nConfirmed\"")
     == "line 2: a quote runs on into the next row"
-  expect refusal(row + "\"By phone at 2026-01-31T16:00:00Z\nConfirmed\"") == "accepted"
+  expect refusal(:events, row + "\"By phone at 2026-01-31T16:00:00Z\nConfirmed\"") == "accepted"
 }
 
 test "a blank row with quotes or unseen characters is refused if it's short or comes first" {
   cell = each(`""`, "\u{a0}", "\u{ad}")
-  expect refusal(header + "{cell},,,") == "accepted"
-  expect refusal(header + "{cell},")
+  expect refusal(:events, header + "{cell},,,") == "accepted"
+  expect refusal(:events, header + "{cell},")
     == "a row has a different number of cells than the header, on line 2"
-  expect refusal("{cell},,,\n" + header) == "there's no column called turbine"
+  expect refusal(:events, "{cell},,,\n" + header) == "there's no column called turbine"
 }

@@ -1,7 +1,6 @@
 // Makes up a whole case from a seed. Every term of the contract varies, and the readings cluster
 // around that contract's limits, which values that are generated one at a time would seldom do.
 import random { Rng }
-import time
 import ./contract { AnnualWind, Contract, Rules }
 import ./curve { Curve, Point, highest_speed, lowest_speed, promised_at, promises_power }
 import ./events { Event, EventKind }
@@ -222,88 +221,4 @@ fn draw_moment(edit rng: Rng, moment: Moment) -> Moment {
     1 => moment + 1s * rng.below(600)
     else => moment
   }
-}
-
-const ignored = "\u{ad}\u{200b}\u{200c}\u{200d}\u{200e}\u{200f}\u{2060}\u{feff}"
-
-const white_space = "\t\n\u{b}\u{c}\r \u{85}\u{a0}\u{1680}\u{2000}\u{2001}\u{2002}\u{2003}\u{2004}"
-  + "\u{2005}\u{2006}\u{2007}\u{2008}\u{2009}\u{200a}\u{2028}\u{2029}\u{202f}\u{205f}\u{3000}"
-
-// The same name, with white space of any kind around it and for its own spaces, and characters that
-// are ignored anywhere in it.
-pub fn disguised(edit rng: Rng, name: Str) -> Text {
-  var text = ""
-  for char in "{" ".repeat(rng.below(3))}{name}{" ".repeat(rng.below(3))}".chars {
-    while rng.chance(0.2) { text.push_char(draw_char(edit rng, ignored)) }
-    text.push_char(if char == ' ' { draw_char(edit rng, white_space) } else { char })
-  }
-
-  while rng.chance(0.3) { text.push_char(draw_char(edit rng, ignored)) }
-  text
-}
-
-fn draw_char(edit rng: Rng, chars: Str) -> Char {
-  rng.choice(chars.char_list()) else panic("there are some")
-}
-
-// Writes the readings as a Danish spreadsheet would, in local time, or else in English form and
-// UTC.
-pub fn to_csv(readings: [Reading], is_danish: Bool) -> Text {
-  var text = "time,status,wind_speed,wind_direction,power,temperature,humidity,pressure\n"
-  for reading in readings {
-    cells: List<Text> = [
-      time_cell(reading.start, 0, is_danish),
-      reading.status?.name else "",
-      cell(reading.wind_speed),
-      cell(reading.wind_direction),
-      cell(reading.power),
-      cell(reading.temperature),
-      cell(reading.humidity),
-      cell(reading.pressure),
-    ]
-    text.add("{cells.join(",")}\n")
-  }
-
-  if is_danish { text.replace(",", ";").replace(".", ",") } else { text }
-}
-
-pub fn log_to_csv(log: [Event], is_danish: Bool) -> Text {
-  var text = "turbine,event,start,end\n"
-  for event in log {
-    end = event.end.map(moment => time_cell(moment, 6, is_danish)) else ""
-    text.add("{event.turbine},{event.kind.name},{time_cell(event.start, 6, is_danish)},{end}\n")
-  }
-
-  if is_danish { text.replace(",", ";") } else { text }
-}
-
-// Rewrites a file in English form with this separator, and adds columns that aren't read. Their
-// headings and cells are full of every separator, and in quotes where they have to be.
-pub fn cluttered(edit rng: Rng, file: Str, separator: Str) -> Text {
-  point = if separator == ";" { "," } else { "." }
-  var rows = file.lines().map(line => {
-    line.split(',').map(cell => if cell.has(':') { Text(cell) } else { cell.replace(".", point) })
-  })
-
-  for _ in 0..rng.between(0, 8) {
-    column = rng.between(0, rows[0].size)
-    other = rng.choice([",", ";", "\t", "|"]) else panic("there are four")
-    line = List.filled(rng.between(1, 12), "x").join(other)
-    for edit row in rows {
-      note = if rng.chance(0.1) { "{line}\n{line}\n{line}" } else { line }
-      is_quoted = note.contains(separator) or note.has('\n') or rng.chance(0.1)
-      row.insert(column, if is_quoted { "\"{note}\"" } else { note })
-    }
-  }
-
-  rows.map(cells => cells.join(separator)).join("\n")
-}
-
-fn time_cell(moment: Moment, places: Int, is_danish: Bool) -> Text {
-  (offset, zone): (Duration, Str) = if is_danish { (2h, "+02:00") } else { (0s, "Z") }
-  time.Timestamp.of(moment + offset).format_fixed(places).replace("Z", zone)
-}
-
-fn cell<T: Shown>(value: T?) -> Text {
-  if value is some(number) { "{number}" } else { "" }
 }

@@ -2,7 +2,8 @@
 import json
 import random
 import server/scenarios { CommandResult, run_command, write_file }
-import ./farms { farm, log_to_csv, to_csv }
+import ./csv_files { log_to_csv, to_csv }
+import ./farms { farm }
 
 const contract_json = """
   \{

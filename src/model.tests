@@ -7,7 +7,8 @@ import ./contract { Contract }
 import ./curve { Point }
 import ./energy { AnnualEnergy }
 import ./events { Event }
-import ./farms { disguised, draw_log, draw_readings, farm }
+import ./disguises { disguised }
+import ./farms { draw_log, draw_readings, farm }
 import ./fixtures { clean_reading, small_contract }
 import ./groups { Group }
 import ./guarantee { assess }

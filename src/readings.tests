@@ -1,5 +1,7 @@
 import random
-import ./farms { cluttered, disguised, farm, to_csv }
+import ./csv_files { Grid, cluttered, in_danish, refusal, to_csv, with_notes }
+import ./disguises { disguised }
+import ./farms { farm }
 import ./fixtures { small_contract }
 import ./sheet { MissingColumn }
 
@@ -26,7 +28,7 @@ test "a row is read, and rounded to the places that are kept" {
 
 test "a Danish spreadsheet's semicolons, decimal commas and blank rows are read" {
   text = "\u{feff}"
-    + header.replace(",", ";")
+    + in_danish(header)
     + "2026-01-31T22:50:00Z;running;8,25;270;1500,5;-1,5;75\r\n;;;;;;\r\n"
   expect from_csv(text) == [typical()]
 }
@@ -42,7 +44,7 @@ test "a row of blank cells in quotes isn't a reading" {
 
 test "a number that may have a thousands mark is refused" {
   expect from_csv(
-    header.replace(",", ";") + "2026-01-31T22:50:00Z;running;8;270;1.500;5;75"
+    in_danish(header) + "2026-01-31T22:50:00Z;running;8;270;1.500;5;75"
   ) fails BadRow { line: 2, problem: :wrong_mark }
   expect read_row(`2026-01-31T22:50:00Z,running,8,270,"1,500",5,75`) fails BadRow {
     line: 2,
@@ -52,12 +54,12 @@ test "a number that may have a thousands mark is refused" {
 
 test "a number with a space for its thousands isn't taken for a blank" {
   row = "2026-01-31T22:50:00Z;running;8;270;{each("1 300,5", "1\u{a0}300,5", "1'300")};5;75"
-  expect from_csv(header.replace(",", ";") + row) fails BadRow { line: 2, problem: :wrong_mark }
+  expect from_csv(in_danish(header) + row) fails BadRow { line: 2, problem: :wrong_mark }
 }
 
 test "a word with a point in it is no value, and not a number with the wrong mark" {
   row = "2026-01-31T22:50:00Z;running;8,25;270;n.a.;-1,5;75"
-  expect from_csv(header.replace(",", ";") + row) == [Reading { ..typical(), power: none }]
+  expect from_csv(in_danish(header) + row) == [Reading { ..typical(), power: none }]
 }
 
 test "columns are found by name, and humidity may be left out" {
@@ -129,66 +131,44 @@ test "two files that are joined end to end are read as one" {
   expect from_csv(file + each("", "\u{feff}") + file) == [typical(), typical()]
 }
 
-fn refusal(text: Str) -> Text {
-  _ = from_csv(text) catch e { return "{e}" }
-  "accepted"
-}
-
 test "a row that can't be split into the header's columns fails the file" {
   row = "2026-01-31T22:50:00Z,running,8,270,1,5,75"
-  expect refusal(header + each(row.trim_suffix(",75"), row + ",1"))
+  expect refusal(:readings, header + each(row.trim_suffix(",75"), row + ",1"))
     == "a row has a different number of cells than the header, on line 2"
-  expect refusal(header.replace("power", "kw") + row) == "there's no column called power"
+  expect refusal(:readings, header.replace("power", "kw") + row) == "there's no column called power"
 
   // Either of these could hide a slowdown.
   slowed = row.replace("running", "slowdown")
-  expect refusal(header + row.replace("75", `"75`) + "\n" + slowed)
+  expect refusal(:readings, header + row.replace("75", `"75`) + "\n" + slowed)
     == "a quote isn't closed, on line 2"
   expect refusal(
-    header.replace("humidity", each("status", " Status")) + row.replace("75", "slowdown")
+    :readings,
+    header.replace("humidity", each("status", " Status")) + row.replace("75", "slowdown"),
   ) == "two columns have the same name, on line 1"
 }
 
 test "ditto marks in a column of notes don't hide a row" {
   row = `2026-01-31T22:50:00Z,running,8,270,1,5,75,"`
   text = header.replace("\n", ",note\n") + row + "\n" + row.replace("running", "slowdown")
-  expect refusal(text) == "line 2: a quote runs on into the next row"
+  expect refusal(:readings, text) == "line 2: a quote runs on into the next row"
 }
 
 test "a quote that runs on from the header doesn't hide the only row" {
   text = "status,time,wind_speed,wind_direction,power,temperature,\"note\n"
     + "running\",2026-01-31T22:50:00Z,8,270,1,5,note"
-  expect refusal(text) == "line 1: a quote runs on into the next row"
-}
-
-// The header and some of a farm's rows, cell by cell, with a column of notes somewhere among them.
-fn sheet_with_notes(
-  edit rng: random.Rng,
-  readings: [Reading],
-  is_danish: Bool,
-) -> List<List<Text>> {
-  column = rng.between(0, 8)
-  to_csv(readings, is_danish).lines().map(line => {
-    var cells = line.split(if is_danish { ';' } else { ',' }).map(cell => Text(cell))
-    cells.insert(column, "note")
-    cells
-  })
-}
-
-fn sheet_text(sheet: [List<Text>], is_danish: Bool) -> Text {
-  sheet.map(cells => cells.join(if is_danish { ";" } else { "," })).join("\n")
+  expect refusal(:readings, text) == "line 1: a quote runs on into the next row"
 }
 
 test "no row is lost, wherever two stray quotes fall" (seed: u64, is_danish: Bool) {
   var rng = random.new(seed)
   readings = farm(seed).readings.first_items(4)
-  var sheet = sheet_with_notes(edit rng, readings, is_danish)
-  first = rng.below(sheet.size)
-  last = rng.between(first, sheet.size - 1)
+  var grid = with_notes(edit rng, to_csv(readings, is_danish), is_danish)
+  first = rng.below(grid.rows.size)
+  last = rng.between(first, grid.rows.size - 1)
   column = rng.below(9)
-  sheet[first][column].insert(0, `"`)
-  sheet[last][if rng.chance(0.8) { column } else { rng.below(9) }].add(`"`)
-  found = from_csv(sheet_text(sheet, is_danish)) catch _ { return }
+  grid.rows[first][column].insert(0, `"`)
+  grid.rows[last][if rng.chance(0.8) { column } else { rng.below(9) }].add(`"`)
+  found = from_csv(grid.to_text()) catch _ { return }
   expect found == readings
 }
 
@@ -196,10 +176,10 @@ test "a note may have several lines" (seed: u64, is_danish: Bool) {
   var rng = random.new(seed)
   readings = farm(seed).readings.first_items(4)
   note = "\"Checked at 2026-01-31T22:50:00Z:\r\n\r\nvane, cups; 8,25\""
-  var sheet = sheet_with_notes(edit rng, readings, is_danish)
-  edit row = sheet[rng.below(sheet.size)]
+  var grid = with_notes(edit rng, to_csv(readings, is_danish), is_danish)
+  edit row = grid.rows[rng.below(grid.rows.size)]
   row[row.find("note") else panic("each row has a note")] = note
-  expect from_csv(sheet_text(sheet, is_danish)) == readings
+  expect from_csv(grid.to_text()) == readings
 }
 
 // The power of a row whose other cells are in order.
@@ -244,13 +224,13 @@ test "a farm's readings are all read back, in either form" (seed: u64, is_danish
 test "every column is found, whatever its capitals and spaces" (seed: u64, is_danish: Bool) {
   var rng = random.new(seed)
   readings = farm(seed).readings.first_items(4)
-  var sheet = sheet_with_notes(edit rng, readings, is_danish)
-  for edit name in sheet[0] {
+  var grid = with_notes(edit rng, to_csv(readings, is_danish), is_danish)
+  for edit name in grid.rows[0] {
     if rng.chance(0.3) { name = name.upper_ascii() }
     if rng.chance(0.3) { name = " {name} " }
   }
 
-  expect from_csv(sheet_text(sheet, is_danish)) == readings
+  expect from_csv(grid.to_text()) == readings
 }
 
 // A line break can only be in a cell that's in quotes.
@@ -261,24 +241,21 @@ fn as_cell(text: Str) -> Text {
 test "every column is found, whatever can't be seen in its heading" (seed: u64, is_danish: Bool) {
   var rng = random.new(seed)
   readings = farm(seed).readings.first_items(4)
-  var sheet = sheet_with_notes(edit rng, readings, is_danish)
-  for edit name in sheet[0] { name = as_cell(disguised(edit rng, name)) }
-  expect from_csv(sheet_text(sheet, is_danish)) == readings
+  var grid = with_notes(edit rng, to_csv(readings, is_danish), is_danish)
+  for edit name in grid.rows[0] { name = as_cell(disguised(edit rng, name)) }
+  expect from_csv(grid.to_text()) == readings
 }
 
 test "columns that aren't read change nothing, whatever their names" (seed: u64, is_danish: Bool) {
   var rng = random.new(seed)
   readings = farm(seed).readings.first_items(4)
-  var sheet = sheet_with_notes(edit rng, readings, is_danish)
+  var grid = with_notes(edit rng, to_csv(readings, is_danish), is_danish)
   for _ in 0..rng.between(1, 6) {
     name = rng.choice(["note", "Note", "", " ", "power_2"]) else panic("it has five")
-    column = rng.between(0, sheet[0].size)
-    for i in 0..sheet.size {
-      sheet[i].insert(column, if i == 0 { name } else { "slowdown" })
-    }
+    grid.add_column(edit rng, name, "slowdown")
   }
 
-  expect from_csv(sheet_text(sheet, is_danish)) == readings
+  expect from_csv(grid.to_text()) == readings
 }
 
 test "the other columns never change the separator, or the decimal mark" (seed: u64) {
@@ -291,83 +268,79 @@ test "the other columns never change the separator, or the decimal mark" (seed: 
 test "a header that has its columns by two separators, or by none, leaves it to the rows" {
   names = header.trim()
   row = "2026-01-31T22:50:00Z,running,8.25,270,1500.5,-1.5,75"
-  (danish_names, danish_row) = (names.replace(",", ";"), row.replace(",", ";").replace(".", ","))
+  (danish_names, danish_row) = (in_danish(names), in_danish(row))
   expect from_csv("{names},;{danish_names}\n{row},") == [typical()]
   expect from_csv("{danish_names};,{names}\n{danish_row};") == [typical()]
-  expect refusal("{danish_names.replace("power", "kw")}\n{danish_row}")
+  expect refusal(:readings, "{danish_names.replace("power", "kw")}\n{danish_row}")
     == "there's no column called power"
 }
 
 test "a column that's read can't be there twice" (seed: u64, is_danish: Bool) {
   var rng = random.new(seed)
-  var sheet = sheet_with_notes(edit rng, farm(seed).readings.first_items(4), is_danish)
-  name = rng.choice(sheet[0].filter(name => name != "note")) else panic("it has eight")
+  var grid = with_notes(edit rng, to_csv(farm(seed).readings.first_items(4), is_danish), is_danish)
+  name = rng.choice(grid.rows[0].filter(name => name != "note")) else panic("it has eight")
   twin = each(name, name.upper_ascii(), " {name}", as_cell(disguised(edit rng, name)))
-  column = rng.between(0, sheet[0].size)
-  for i in 0..sheet.size {
-    sheet[i].insert(column, if i == 0 { twin } else { "" })
-  }
-
-  expect refusal(sheet_text(sheet, is_danish)) == "two columns have the same name, on line 1"
+  grid.add_column(edit rng, twin, "")
+  expect refusal(:readings, grid.to_text()) == "two columns have the same name, on line 1"
 }
 
 test "blank rows only move the line numbers" (seed: u64, is_danish: Bool) {
   var rng = random.new(seed)
   readings = farm(seed).readings.first_items(4)
-  var sheet = sheet_with_notes(edit rng, readings, is_danish)
+  var grid = with_notes(edit rng, to_csv(readings, is_danish), is_danish)
   for _ in 0..rng.between(1, 30) {
     blank_row = List.filled_by(rng.between(1, 12), _ => " ".repeat(rng.below(3)))
-    sheet.insert(rng.between(0, sheet.size), blank_row)
+    grid.rows.insert(rng.between(0, grid.rows.size), blank_row)
   }
 
-  text = each("", "\u{feff}") + sheet_text(sheet, is_danish)
+  text = each("", "\u{feff}") + grid.to_text()
   expect from_csv(text) == readings
-  expect refusal(text + "\nx")
-    == "a row has a different number of cells than the header, on line {sheet.size + 1}"
+  expect refusal(:readings, text + "\nx")
+    == "a row has a different number of cells than the header, on line {grid.rows.size + 1}"
 }
 
 // Each export has its own byte order mark, blank rows, quotes and line endings.
-fn export_text(edit rng: random.Rng, sheet: [List<Text>], is_danish: Bool) -> Text {
+fn export_text(edit rng: random.Rng, grid: Grid) -> Text {
   is_quoted = rng.chance(0.5)
-  cells = sheet.map(row => {
+  rows = grid.rows.map(row => {
     row.map(cell => if is_quoted or cell.has('\n') { "\"{cell}\"" } else { cell })
   })
 
   mark = if rng.chance(0.5) { "\u{feff}" } else { "" }
-  text = mark + "\n".repeat(rng.below(2)) + sheet_text(cells, is_danish) + "\n"
+  text = mark + "\n".repeat(rng.below(2)) + Grid { ..grid, rows }.to_text() + "\n"
   if rng.chance(0.5) { text.replace("\n", "\r\n") } else { text }
 }
 
 test "exports that are joined give all their readings, and no others" (seed: u64, is_danish: Bool) {
   var rng = random.new(seed)
   readings = farm(seed).readings.first_items(8)
-  var sheet = sheet_with_notes(edit rng, readings, is_danish)
-  for edit name in sheet[0] {
+  var grid = with_notes(edit rng, to_csv(readings, is_danish), is_danish)
+  for edit name in grid.rows[0] {
     if name == "note" and rng.chance(0.3) { name = "note\nby the crew" }
     if rng.chance(0.3) { name = name.upper_ascii() }
   }
 
-  var text = "", part = copy sheet[..1]
-  for row in sheet[1..] {
+  var text = "", part = Grid { ..grid, rows: grid.rows[..1] }
+  for row in grid.rows[1..] {
     while rng.chance(0.3) {
-      text.add(export_text(edit rng, part, is_danish))
-      part.truncate(1)
+      text.add(export_text(edit rng, part))
+      part.rows.truncate(1)
     }
 
-    part.push(row)
+    part.rows.push(row)
   }
 
-  text.add(export_text(edit rng, part, is_danish))
+  text.add(export_text(edit rng, part))
   expect from_csv(text) == readings
-  expect refusal(text + "x")
+  expect refusal(:readings, text + "x")
     == "a row has a different number of cells than the header, on line {text.count("\n") + 1}"
 }
 
 // The rows below it may have their columns in another order, or in other units.
 test "any other header further down refuses the file" (seed: u64, is_danish: Bool) {
   var rng = random.new(seed)
-  sheet = sheet_with_notes(edit rng, farm(seed).readings.first_items(4), is_danish)
-  var other = copy sheet[0]
+  grid = with_notes(edit rng, to_csv(farm(seed).readings.first_items(4), is_danish), is_danish)
+  var other = copy grid.rows[0]
   column = rng.below(other.size)
   match each(0..5) {
     0 => other.swap(column, (column + rng.between(1, 8)) % 9)
@@ -377,8 +350,8 @@ test "any other header further down refuses the file" (seed: u64, is_danish: Boo
     else => other.insert(column, "")
   }
 
-  text = export_text(edit rng, sheet, is_danish) + export_text(edit rng, [other], is_danish)
-  expect refusal(text) != "accepted"
+  text = export_text(edit rng, grid) + export_text(edit rng, Grid { ..grid, rows: [other] })
+  expect refusal(:readings, text) != "accepted"
 }
 
 test "an empty file is refused, but a header alone isn't" {
