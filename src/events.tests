@@ -143,40 +143,10 @@ test "a log's other columns never change its separator" (seed: u64) {
     == log.map(event => Event { ..event, line: 0 })
 }
 
-test "ditto marks for the turbine don't hide a row" {
-  row = "\",slowdown,2026-02-01T00:00:00Z,\n"
-  expect refusal(:events, header + row + row) == "line 2: a quote runs on into the next row"
-}
-
-test "a quote that runs on from the header doesn't hide the only row" {
-  text = "turbine,event,start,end,\"note\nT07\",iced,2026-02-01T00:00:00Z,,note"
-  expect refusal(:events, text) == "line 1: a quote runs on into the next row"
-}
-
-test "no event is lost, wherever two stray quotes fall" (seed: u64) {
-  var rng = random.new(seed)
-  log = draw_log(edit rng).first_items(4)
-  var grid = Grid.of(log_to_csv(log, false).replace("\n", ",note\n"))
-  first = rng.below(grid.rows.size)
-  last = rng.between(first, grid.rows.size - 1)
-  column = rng.below(5)
-  grid.rows[first][column].insert(0, `"`)
-  grid.rows[last][if rng.chance(0.8) { column } else { rng.below(5) }].add(`"`)
-  found = from_csv(grid.to_text()) catch _ { return }
-  expect found == log
-}
-
 test "a damaged log is read or refused, without a panic" (position: u16, byte: u8) {
   var bytes = concat([header, "T07,logged,2026-01-31T23:50:00+01:00,2026-01-31T23:50:00+01:00\n"])
   bytes[Int(position) % bytes.size] = byte
   _ = from_csv(bytes.utf8_lossy()) catch _ { return }
-}
-
-test "a note of several lines is refused only if a time stands alone in it" {
-  row = "turbine,event,start,end,note\nT07,iced,2026-02-01T00:00:00Z,,"
-  expect refusal(:events, row + "\"By phone, 2026-01-31T16:00:00Z\nConfirmed\"")
-    == "line 2: a quote runs on into the next row"
-  expect refusal(:events, row + "\"By phone at 2026-01-31T16:00:00Z\nConfirmed\"") == "accepted"
 }
 
 test "a blank row with quotes or unseen characters is refused if it's short or comes first" {

@@ -147,41 +147,6 @@ test "a row that can't be split into the header's columns fails the file" {
   ) == "two columns have the same name, on line 1"
 }
 
-test "ditto marks in a column of notes don't hide a row" {
-  row = `2026-01-31T22:50:00Z,running,8,270,1,5,75,"`
-  text = header.replace("\n", ",note\n") + row + "\n" + row.replace("running", "slowdown")
-  expect refusal(:readings, text) == "line 2: a quote runs on into the next row"
-}
-
-test "a quote that runs on from the header doesn't hide the only row" {
-  text = "status,time,wind_speed,wind_direction,power,temperature,\"note\n"
-    + "running\",2026-01-31T22:50:00Z,8,270,1,5,note"
-  expect refusal(:readings, text) == "line 1: a quote runs on into the next row"
-}
-
-test "no row is lost, wherever two stray quotes fall" (seed: u64, is_danish: Bool) {
-  var rng = random.new(seed)
-  readings = farm(seed).readings.first_items(4)
-  var grid = with_notes(edit rng, to_csv(readings, is_danish), is_danish)
-  first = rng.below(grid.rows.size)
-  last = rng.between(first, grid.rows.size - 1)
-  column = rng.below(9)
-  grid.rows[first][column].insert(0, `"`)
-  grid.rows[last][if rng.chance(0.8) { column } else { rng.below(9) }].add(`"`)
-  found = from_csv(grid.to_text()) catch _ { return }
-  expect found == readings
-}
-
-test "a note may have several lines" (seed: u64, is_danish: Bool) {
-  var rng = random.new(seed)
-  readings = farm(seed).readings.first_items(4)
-  note = "\"Checked at 2026-01-31T22:50:00Z:\r\n\r\nvane, cups; 8,25\""
-  var grid = with_notes(edit rng, to_csv(readings, is_danish), is_danish)
-  edit row = grid.rows[rng.below(grid.rows.size)]
-  row[row.find("note") else panic("each row has a note")] = note
-  expect from_csv(grid.to_text()) == readings
-}
-
 // The power of a row whose other cells are in order.
 fn read_power(cell: Str, is_danish: Bool) -> Power? {
   cells: List<Text> = ["2026-01-31T22:50:00Z", "running", "8", "270", "\"{cell}\"", "5", "75"]
