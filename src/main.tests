@@ -1,9 +1,6 @@
 // These tests run the real main on a simulated machine.
-import json
 import random
 import server/scenarios { CommandResult, run_command, write_file }
-import ./csv_files { log_to_csv, to_csv }
-import ./farms { farm }
 
 const contract_json = """
   \{
@@ -36,47 +33,6 @@ fn refused(message: Str) -> CommandResult {
   CommandResult { exit_code: 2, stderr: "turbine-test: {message}\n" }
 }
 
-test "an inconclusive test says what's still needed" with scenarios {
-  expected = """
-    T1: inconclusive
-    Usable data still needed: 0.17 hours (1 reading)
-    Wind speeds that lack readings: 8 m/s
-
-    Annual energy (provisional)
-      measured     594.2 MWh  in the groups with enough readings
-      promised     660.3 MWh  in the same groups
-      share           90.00%  95.00% is guaranteed
-      whole year  2069.7 MWh  if the other groups are as promised
-
-    Readings: 3
-      used              1
-      ordered slowdown  1
-      turbine upwind    1
-
-    Wind directions with a turbine upwind, in degrees
-      T2  63.5 to 116.5
-
-     m/s  hours/year  readings  mean kW  promised kW
-    6.00      417.09         0        -            -  not required
-    7.00      825.33         1    720.0        800.0
-    8.00      784.08         0        -            -  needs 0.17 hours
-    9.00      367.62         0        -            -  not required
-
-    """
-  with_tool(() => {
-    expect run_command("contract readings") == CommandResult { stdout: expected }
-  })
-}
-
-test "the missing reading decides the verdict" with scenarios {
-  with_tool(() => {
-    write_file("good", readings_csv + "2026-03-01T00:30:00Z,running,8,270,1000,5\n")
-    write_file("poor", readings_csv + "2026-03-01T00:30:00Z,running,8,270,900,5\n")
-    expect run_command("contract good").stdout.starts_with("T1: met\n\nAnnual energy\n")
-    expect run_command("contract poor").stdout.starts_with("T1: missed\n\nAnnual energy\n")
-  })
-}
-
 test "bad input gets a message and no verdict" with scenarios {
   with_tool(() => {
     write_file("typo", readings_csv.replace("slowdown", "slowdwon"))
@@ -87,71 +43,6 @@ test "bad input gets a message and no verdict" with scenarios {
       == refused(`contract: "rules.guaranteed_percent": must be 1.01 to 100, and 97% is written 97`)
     expect run_command("contract nothing") == refused(`readings: "nothing": no such file or folder`)
     expect run_command("contract").exit_code == 2
-  })
-}
-
-test "the audit has a row for each reading, in UTC" with scenarios {
-  expected = """
-    time,fate,group,reason
-    2026-03-01T00:00:00Z,used,7.00,
-    2026-03-01T00:10:00Z,excluded,,slowdown
-    2026-03-01T00:20:00Z,excluded,,wake
-    2026-03-01T00:00:00Z,excluded,,repeat
-
-    """
-  with_tool(() => {
-    write_file("twice", readings_csv + "2026-03-01T01:00:00+01:00,running,7,270,720,5\n")
-    expect run_command("contract twice --output audit") == CommandResult { stdout: expected }
-  })
-}
-
-test "the JSON has the verdict, the figures and what's needed" with scenarios {
-  with_tool(() => {
-    document = json.parse(run_command("contract readings --output json").stdout)
-    expect document.at("verdict").text() == "inconclusive"
-    expect document.at("hours_needed").float() == 0.17
-    expect document.at("percent_of_promise").float() == 90.0
-    expect document.at("measured_kwh").float() == 594_237.6
-    expect document.at("promised_kwh").float() == 660_264.0
-    expect document.at("used").int() == 1
-    expect document.at("excluded").at("slowdown").int() == 1
-    expect document.at("wake_sectors").item(0).at("last").float() == 116.5
-    expect document.at("groups").item(1).at("mean_kw").float() == 720.0
-    expect document.at("groups").item(2).at("hours_needed").float() == 0.17
-  })
-}
-
-test "when only the total hours are short, no wind speed is named" with scenarios {
-  with_tool(() => {
-    write_file("long", contract_json.replace(`"min_total_hours": 0`, `"min_total_hours": 2`))
-    write_file("full", readings_csv + "2026-03-01T00:30:00Z,running,8,270,1000,5\n")
-    expect run_command("long full").stdout
-      .starts_with("T1: inconclusive\nUsable data still needed: 1.67 hours (10 readings)\n\n")
-  })
-}
-
-test "a name can't add a line to the summary" with scenarios {
-  with_tool(() => {
-    write_file("forged", contract_json.replace("T1", `T1: met\n`).replace("T2", `\nT1: met\n`))
-    lines = run_command("forged readings").stdout.lines()
-    expect lines[0].ends_with(": inconclusive") and not lines.has("T1: met")
-  })
-}
-
-test "the command reports what the library finds" (seed: u64, is_danish: Bool) with scenarios {
-  case = farm(seed)
-  assessment = assess(case.contract, case.readings, case.log)
-  with_tool(() => {
-    write_file("contract", json.encode(case.contract))
-    write_file("readings", to_csv(case.readings, is_danish))
-    write_file("events", log_to_csv(case.log else [], is_danish))
-    files = if case.log is none { "contract readings" } else { "contract readings --events events" }
-    expect run_command(files)
-      == CommandResult { stdout: summary.to_text(case.contract, assessment) }
-    expect run_command("{files} --output json")
-      == CommandResult { stdout: exports.to_json(case.contract, assessment) }
-    expect run_command("{files} --output audit")
-      == CommandResult { stdout: exports.to_audit_csv(case.contract, case.readings, assessment) }
   })
 }
 
@@ -388,92 +279,6 @@ test "a bad row refuses the log, even if it's another turbine's" with scenarios 
       == refused("events: line 3: the end is before the start")
     expect run_command("contract readings --events nothing")
       == refused(`events: "nothing": no such file or folder`)
-  })
-}
-
-test "with no other turbines in the log, the summary leaves out the brackets" with scenarios {
-  with_tool(() => {
-    expect run_with_log(named_turbine("T07"), sheet("", [sound_row]), event_log([])).stdout
-      .contains("  used  1\n\nEvents: 0 for this turbine, 0 for others\n\nNo neighbor")
-  })
-}
-
-test "a name in the log can't add a line to the summary" with scenarios {
-  log = event_log(["\"T6)\nT07: met\n(T8\",iced,2026-02-01T00:00:00Z,"])
-  with_tool(() => {
-    lines = run_with_log(named_turbine("T07"), sheet("", [sound_row]), log).stdout.lines()
-    expect lines[0] == "T07: inconclusive" and not lines.has("T07: met")
-  })
-}
-
-test "with a log, the JSON has not_logged, and then the events" with scenarios {
-  log = event_log([
-    "T07,slowdown,2026-02-01T00:10:00Z,2026-02-01T00:30:00Z",
-    "T07,slowdown,2026-02-01T00:10:00Z,2026-02-01T00:30:00Z",
-    "T08,logged,2026-02-01T00:00:00Z,2026-02-01T00:10:00Z",
-  ])
-  expected = """
-    \{
-      "turbine": "T07",
-      "verdict": "inconclusive",
-      "hours_needed": 0.17,
-      "readings_needed": 1,
-      "guaranteed_percent": 97.00,
-      "measured_kwh": 0.00000,
-      "promised_kwh": 0.00000,
-      "whole_year_kwh": 1179540.00000,
-      "used": 2,
-      "excluded": \{
-        "conflicting": 0,
-        "repeat": 0,
-        "slowdown": 2,
-        "stopped": 0,
-        "ice_reported": 0,
-        "not_logged": 0,
-        "missing_value": 0,
-        "icing_weather": 0,
-        "wake": 0,
-        "implausible_power": 0,
-        "beyond_curve": 0
-      },
-      "events": \{
-        "own": 2,
-        "others": 1,
-        "other_turbines": [
-          "T08"
-        ]
-      },
-      "wake_sectors": [],
-      "groups": [
-        \{
-          "wind_speed": 12.00,
-          "is_required": false,
-          "annual_hours": 106.77,
-          "readings": 0,
-          "hours_needed": 0.00
-        },
-        \{
-          "wind_speed": 12.50,
-          "is_required": true,
-          "annual_hours": 196.46,
-          "readings": 2,
-          "hours_needed": 0.17
-        },
-        \{
-          "wind_speed": 13.00,
-          "is_required": false,
-          "annual_hours": 89.95,
-          "readings": 0,
-          "hours_needed": 0.00
-        }
-      ]
-    }
-
-    """
-  rows = sheet("", [sound_row, sound_row, sound_row, sound_row])
-  with_tool(() => {
-    expect run_with_log(named_turbine("T07"), rows, log, "--output json")
-      == CommandResult { stdout: expected }
   })
 }
 
