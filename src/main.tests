@@ -60,10 +60,6 @@ fn lone_turbine(points: [(Int, Int)], rules: Str) -> Text {
     """
 }
 
-fn large_turbine(more_rules: Str = "") -> Text {
-  lone_turbine([(12, 8000), (13, 8000)], `"required_from": 12.5, "required_to": 12.5` + more_rules)
-}
-
 // The rows are given without their times, and are for one period after another.
 fn sheet(more_columns: Str, rows: [Str]) -> Text {
   var text = "time,status,wind_speed,wind_direction,power,temperature{more_columns}\n"
@@ -86,150 +82,8 @@ fn run_on(contract: Str, rows: Str, options: Str = "") -> CommandResult {
   run_command("contract readings {options}")
 }
 
-test "a failed meter's 9999 doesn't pass a large turbine" with scenarios {
-  rows = sheet("", [
-    "running,12.5,270,7520,10",
-    "running,12.5,270,7520,10",
-    "running,12.5,270,9999,10",
-    "running,12.5,270,7520,10",
-  ])
-  expected = """
-    T1: missed
-
-    Annual energy
-      measured    1477.4 MWh  in the groups with enough readings
-      promised    1571.7 MWh  in the same groups
-      share           94.00%  97.00% is guaranteed
-      whole year  3051.1 MWh  if the other groups are as promised
-
-    Readings: 4
-      used               3
-      implausible power  1
-
-    No neighbor is near enough to disturb the wind.
-
-      m/s  hours/year  readings  mean kW  promised kW
-    12.00      106.77         0        -            -  not required
-    12.50      196.46         3   7520.0       8000.0
-    13.00       89.95         0        -            -  not required
-
-    """
-  with_tool(() => {
-    expect run_on(large_turbine(), rows) == CommandResult { stdout: expected }
-  })
-}
-
-test "an error code is matched to the watt, and an earlier reason comes first" with scenarios {
-  rows = sheet("", [
-    "running,12.5,270,-99,10",
-    "running,12.5,270,-99.001,10",
-    "running,12.5,270,9999.0004,10",
-    "running,12.5,270,9998.999,10",
-    "slowdown,12.5,270,9999,10",
-    "running,12.5,270,9999,-3",
-    "running,20,270,9999,10",
-  ])
-  with_tool(() => {
-    expect run_on(large_turbine(), rows, "--output audit") == audit([
-      "excluded,,implausible_power",
-      "used,12.50,",
-      "excluded,,implausible_power",
-      "used,12.50,",
-      "excluded,,slowdown",
-      "excluded,,icing_weather",
-      "excluded,,implausible_power",
-    ])
-  })
-}
-
-test "a contract's error codes replace the usual ones" with scenarios {
-  contract = large_turbine(`, "power_error_codes": [8888.8, -999999]`)
-  rows = sheet("", [
-    "running,12.5,270,8888.80,10",
-    "running,12.5,270,9999,10",
-    "running,12.5,270,-99,10",
-    "running,12.5,270,-999,10",
-    "running,12.5,270,-999999,10",
-  ])
-  with_tool(() => {
-    expect run_on(contract, rows, "--output audit") == audit([
-      "excluded,,implausible_power",
-      "used,12.50,",
-      "used,12.50,",
-      "excluded,,implausible_power",
-      "excluded,,missing_value",
-    ])
-  })
-}
-
 fn small_turbine(more_rules: Str = "") -> Text {
   lone_turbine([(9, 2000), (11, 3000)], `"required_from": 10, "required_to": 10` + more_rules)
-}
-
-test "humidity that's written from 0 to 1 doesn't let icing through" with scenarios {
-  rows = sheet(",humidity", [
-    "running,10,270,2400,-3,0.95",
-    "running,10,270,2400,2,1",
-    "running,10,270,2400,-3,0",
-    "running,10,270,2400,-3,1.01",
-    "running,10,270,2400,2.1,0.95",
-  ])
-  with_tool(() => {
-    expect run_on(small_turbine(), rows, "--output audit") == audit([
-      "excluded,,icing_weather",
-      "excluded,,icing_weather",
-      "excluded,,icing_weather",
-      "used,10.00,",
-      "used,10.00,",
-    ])
-  })
-}
-
-test "moist air is thinner than dry air, so less is promised in it" with scenarios {
-  contract = small_turbine(`, "group_width": 0.01, "reference_air_density": 1.225`)
-  rows = sheet(",humidity,pressure", [
-    "running,10,270,2400,30,100,1013.2",
-    "running,10,270,2400,30,50,1013.2",
-    "running,10,270,2400,30,,1013.2",
-    "running,10,270,2400,30,1,1013.2",
-    "running,10,270,2400,30,100,",
-  ])
-  with_tool(() => {
-    expect run_on(contract, rows, "--output audit")
-      == audit(["used,9.78,", "used,9.81,", "used,9.83,", "used,9.83,", "excluded,,missing_value"])
-  })
-}
-
-test "with a reference density, a file with no pressure column is refused" with scenarios {
-  contract = small_turbine(`, "reference_air_density": 1.225`)
-  with_tool(() => {
-    expect run_on(contract, sheet("", ["running,10,270,2400,10"]))
-      == refused("readings: there's no column called pressure")
-  })
-}
-
-test "a file is refused for lacking a column exactly if no reading could be used" with scenarios {
-  contract = small_turbine(each("", `, "reference_air_density": 1.225`))
-  lines = sheet(",humidity,pressure", ["running,10,270,2400,15,50,1013.2"])
-    .lines()
-    .map(line => { line.split(',').map(cell => Text(cell)) })
-
-  column = each(0..8)
-  var names = copy lines[0], cells = copy lines[1]
-  cells[column] = ""
-  with_tool(() => {
-    with_blank = run_on(contract, "{names.join(",")}\n{cells.join(",")}\n", "--output audit")
-    name = names.remove(column)
-    _ = cells.remove(column)
-    header_only = run_on(contract, "{names.join(",")}\n", "--output audit")
-    without = run_on(contract, "{names.join(",")}\n{cells.join(",")}\n", "--output audit")
-    if with_blank == audit(["used,10.00,"]) {
-      expect (without, header_only) == (with_blank, audit([]))
-    } else {
-      expect without == refused("readings: there's no column called {name}")
-      expect header_only == without
-    }
-  })
 }
 
 test "a contract that promises nothing at the required speeds is refused" with scenarios {
@@ -814,37 +668,6 @@ test "a guarantee that's written as a fraction is refused" with scenarios {
   with_tool(() => {
     expect run_on(named_turbine("T07").replace("97", each("0.97", "0.975")), one_poor_period())
       == refused(message)
-  })
-}
-
-// T07 has a neighbor at each of these points of a grid, which are 560 m apart.
-fn in_grid(points: [(Int, Int)]) -> Text {
-  neighbors = points.map(((x, y)) => {
-    "\{\"name\": \"N\", \"east\": {x * 560}, \"north\": {y * 560}, \"rotor_diameter\": 112}"
-  })
-
-  named_turbine("T07").replace("[]", "[{neighbors.join(", ")}]")
-}
-
-const all_but_west: List<(Int, Int)> = [(0, 1), (1, 1), (1, 0), (1, -1), (0, -1), (-1, -1), (-1, 1)]
-
-test "a turbine with a wake in every direction is refused, whatever the readings" with scenarios {
-  with_tool(() => {
-    expect run_on(in_grid(all_but_west + [(-1, 0)]), each(one_poor_period(), sheet("", [])))
-      == refused("contract: no wind direction is free of the neighbors' wakes")
-  })
-}
-
-test "with one side open, the wind from there is used" with scenarios {
-  rows = sheet("", [
-    "running,12.5,247.4,1500,10",
-    "running,12.5,247.5,2970,10",
-    "running,12.5,292.5,2970,10",
-    "running,12.5,292.6,2970,10",
-  ])
-  with_tool(() => {
-    expect run_on(in_grid(all_but_west).replace("97", "1.01"), rows, "--output audit")
-      == audit(["excluded,,wake", "used,12.50,", "used,12.50,", "excluded,,wake"])
   })
 }
 

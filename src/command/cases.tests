@@ -71,6 +71,11 @@ pub fn alike(count: Int, cells: Str) -> List<Text> {
   List.filled_by(count, i => "{(i / 6).zero_pad(2)}:{i % 6}0,{cells}")
 }
 
+// With the default terms, that's 99% of the promise if the first row is excluded, or else 86.75%.
+pub fn one_poor_period(status: Str = "running") -> List<Text> {
+  ["00:00,{status},12.5,270,1500,10", "00:10,{sound}", "00:20,{sound}", "00:30,{sound}"]
+}
+
 pub fn log_csv(rows: [Text]) -> Text { "turbine,event,start,end\n{rows.join("\n")}\n" }
 
 // The rows begin with their time of day, as the readings' do. With a log, they end with its line.
