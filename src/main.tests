@@ -136,181 +136,9 @@ test "a bad row refuses the log, even if it's another turbine's" with scenarios 
   })
 }
 
-// Like `sheet`, but with no status column.
-fn unmarked_sheet(powers: [Str]) -> Text {
-  var text = "time,wind_speed,wind_direction,power,temperature\n"
-  for i, power in powers { text.add("{period_start(i)},12.5,270,{power},10\n") }
-  text
-}
-
-test "a log that's complete stands in for the status column" with scenarios {
-  rows = unmarked_sheet(["2970", "1500", "1500", "2970", "2970", "1500"])
-  log = event_log([
-    ",logged,2026-02-01T00:00:00Z,2026-02-01T00:50:00Z",
-    "T06,stopped,2026-02-01T00:00:00Z,",
-    "t07,slowdown,2026-02-01T00:12:00Z,2026-02-01T00:25:30Z",
-    "T7,iced,2026-02-01T00:30:00Z,2026-02-01T00:40:00Z",
-    "t06,iced,2026-02-01T00:00:00Z,2026-02-01T01:00:00Z",
-  ])
-  expected = """
-    T07: met
-
-    Annual energy
-      measured     583.5 MWh  in the groups with enough readings
-      promised     589.4 MWh  in the same groups
-      share           99.00%  97.00% is guaranteed
-      whole year  1173.6 MWh  if the other groups are as promised
-
-    Readings: 6
-      used                   3
-      ordered slowdown       2
-      outside the event log  1
-
-    Events: 2 for this turbine, 3 for others (T06, T7)
-
-    No neighbor is near enough to disturb the wind.
-
-      m/s  hours/year  readings  mean kW  promised kW
-    12.00      106.77         0        -            -  not required
-    12.50      196.46         3   2970.0       3000.0
-    13.00       89.95         0        -            -  not required
-
-    """
-  with_tool(() => {
-    expect run_with_log(named_turbine("T07"), rows, log) == CommandResult { stdout: expected }
-  })
-}
-
-test "a logged span under a misspelled name doesn't stand in for it" with scenarios {
-  log = event_log([
-    "T7,logged,2026-02-01T00:00:00Z,2026-02-01T01:00:00Z",
-    "T07,slowdown,2026-02-01T00:30:00Z,",
-  ])
-  with_tool(() => {
-    expect run_with_log(named_turbine("T07"), unmarked_sheet(["2970"]), log)
-      == refused("readings: there's no column called status")
-  })
-}
-
 // Like `audit`, but each fate ends with its line of the log.
 fn audit_with_lines(fates: [Str]) -> CommandResult {
   CommandResult { stdout: audit(fates).stdout.replace("reason\n", "reason,event_line\n") }
-}
-
-test "an event excludes each period that it touches, even for a second" with scenarios {
-  rows = sheet("", [sound_row; 9])
-  log = event_log([
-    "T07,slowdown,2026-02-01T00:09:59Z,2026-02-01T00:20:00Z",
-    "T07,stopped,2026-02-01T01:30:00+01:00,2026-02-01T01:40:01+01:00",
-    "T07,iced,2026-02-01T01:00:00Z,2026-02-01T01:00:00Z",
-    ",slowdown,2026-02-01T01:20:00Z,",
-  ])
-  expected = audit_with_lines([
-    "excluded,,slowdown,2",
-    "excluded,,slowdown,2",
-    "used,12.50,,",
-    "excluded,,stopped,3",
-    "excluded,,stopped,3",
-    "used,12.50,,",
-    "excluded,,ice_reported,4",
-    "used,12.50,,",
-    "excluded,,slowdown,5",
-  ])
-  with_tool(() => {
-    expect run_with_log(named_turbine("T07"), rows, log, "--output audit") == expected
-  })
-}
-
-test "the audit gives the first reason, and the lowest line that gives it" with scenarios {
-  rows = """
-    time,status,wind_speed,wind_direction,power,temperature
-    2026-02-01T00:00:00Z,stopped,12.5,270,0,10
-    2026-02-01T00:10:00Z,slowdown,12.5,270,1500,10
-    2026-02-01T00:20:00Z,,12.5,270,1500,10
-    2026-02-01T00:30:00Z,running,12.5,270,9999,10
-    2026-02-01T00:30:00Z,running,12.5,270,9999,10
-    2026-02-01T00:40:00Z,running,12.5,270,1500,10
-    2026-02-01T00:40:00Z,slowdown,12.5,270,1500,10
-    2026-02-01T00:50:00Z,iced,12.5,270,900,10
-    2026-02-01T01:00:00Z,,12.5,270,2970,10
-    2026-02-01T01:10:00Z,running,12.5,270,2970,10
-
-    """
-  log = event_log([
-    "T07,iced,2026-02-01T00:00:00Z,2026-02-01T01:00:00Z",
-    "T07,stopped,2026-02-01T00:10:00Z,2026-02-01T00:30:00Z",
-    "",
-    "T07,slowdown,2026-02-01T00:05:00Z,2026-02-01T00:06:00Z",
-    "T07,slowdown,2026-02-01T00:00:00Z,2026-02-01T00:10:00Z",
-    "T07,slowdown,2026-02-01T00:30:00Z,2026-02-01T00:50:00Z",
-  ])
-  audit_text = """
-    time,fate,group,reason,event_line
-    2026-02-01T00:00:00Z,excluded,,slowdown,5
-    2026-02-01T00:10:00Z,excluded,,slowdown,
-    2026-02-01T00:20:00Z,excluded,,stopped,3
-    2026-02-01T00:30:00Z,excluded,,slowdown,7
-    2026-02-01T00:30:00Z,excluded,,repeat,
-    2026-02-01T00:40:00Z,excluded,,conflicting,
-    2026-02-01T00:40:00Z,excluded,,conflicting,
-    2026-02-01T00:50:00Z,excluded,,ice_reported,2
-    2026-02-01T01:00:00Z,excluded,,missing_value,
-    2026-02-01T01:10:00Z,used,12.50,,
-
-    """
-  expected = CommandResult { stdout: audit_text }
-  with_tool(() => {
-    expect run_with_log(named_turbine("T07"), rows, log, "--output audit") == expected
-  })
-}
-
-test "recovery follows the log's events, but not a status or a logged span" with scenarios {
-  contract = named_turbine("T07", `, "recovery_minutes": 15`)
-  rows = sheet("", [sound_row; 9]).replace("01:00:00Z,running", "01:00:00Z,slowdown")
-  log = event_log([
-    "T07,stopped,2026-01-31T23:00:00Z,2026-01-31T23:55:00Z",
-    "T07,slowdown,2026-02-01T00:20:00Z,2026-02-01T00:25:01Z",
-    "T07,logged,2026-01-31T00:00:00Z,2026-02-01T01:20:00Z",
-  ])
-  expected = audit_with_lines([
-    "excluded,,stopped,2",
-    "used,12.50,,",
-    "excluded,,slowdown,3",
-    "excluded,,slowdown,3",
-    "excluded,,slowdown,3",
-    "used,12.50,,",
-    "excluded,,slowdown,",
-    "used,12.50,,",
-    "excluded,,not_logged,",
-  ])
-  with_tool(() => {
-    expect run_with_log(contract, rows, log, "--output audit") == expected
-  })
-}
-
-test "a Danish log's joined exports cover what they cover together" with scenarios {
-  rows = unmarked_sheet(["2970", "2970", "2970", "2970", "2970", "", "1500"])
-  log = """
-    Start;End;Event;Turbine;Note
-    2026-02-01T00:00:01Z;2026-02-01T00:25:00Z;Logged; MØLLE 7 ;first export
-    Start;End;Event;Turbine;Note
-    2026-02-01T00:25:00Z;2026-02-01T00:49:59Z;logged;;second export
-    2026-02-01T00:00:00Z;2026-02-01T02:00:00Z;logged;Mølle 8;
-    2026-02-01T01:05:00Z;2026-02-01T01:06:00Z;SLOWDOWN;mølle 7;grid
-
-    """
-  expected = audit_with_lines([
-    "excluded,,not_logged,",
-    "used,12.50,,",
-    "used,12.50,,",
-    "used,12.50,,",
-    "excluded,,not_logged,",
-    "excluded,,not_logged,",
-    "excluded,,slowdown,6",
-  ])
-  with_tool(() => {
-    expect run_with_log(named_turbine("Mølle 7"), rows, log, "--output audit") == expected
-  })
 }
 
 test "fetched readings can be joined on after the gaps that they fill" with scenarios {

@@ -78,9 +78,11 @@ pub fn one_poor_period(status: Str = "running") -> List<Text> {
 
 pub fn log_csv(rows: [Text]) -> Text { "turbine,event,start,end\n{rows.join("\n")}\n" }
 
-// The rows begin with their time of day, as the readings' do. With a log, they end with its line.
-pub fn audit(rows: [Text], has_log: Bool = false) -> CommandResult {
-  printed(dated("time,fate,group,reason{if has_log { ",event_line" } else { "" }}", rows))
+// The rows begin with their time of day, as the readings' do.
+pub fn audit(rows: [Text]) -> CommandResult { printed(dated("time,fate,group,reason", rows)) }
+
+pub fn audit_with_log(rows: [Text]) -> CommandResult {
+  printed(dated("time,fate,group,reason,event_line", rows))
 }
 
 fn dated(header: Str, rows: [Text]) -> Text {
