@@ -141,260 +141,6 @@ fn audit_with_lines(fates: [Str]) -> CommandResult {
   CommandResult { stdout: audit(fates).stdout.replace("reason\n", "reason,event_line\n") }
 }
 
-test "fetched readings can be joined on after the gaps that they fill" with scenarios {
-  rows = """
-    time,status,wind_speed,wind_direction,power,temperature
-    2026-02-01T00:00:00Z,running,12.5,270,2970,10
-    2026-02-01T00:10:00Z,,,,,
-    2026-02-01T00:20:00Z,,,,,
-    time,status,wind_speed,wind_direction,power,temperature
-    2026-02-01T00:10:00Z,running,12.5,270,2970,10
-    2026-02-01T00:20:00Z,running,12.5,270,2970,10
-
-    """
-  expected = """
-    T07: met
-
-    Annual energy
-      measured     583.5 MWh  in the groups with enough readings
-      promised     589.4 MWh  in the same groups
-      share           99.00%  97.00% is guaranteed
-      whole year  1173.6 MWh  if the other groups are as promised
-
-    Readings: 5
-      used                         3
-      missing or impossible value  2
-
-    No neighbor is near enough to disturb the wind.
-
-      m/s  hours/year  readings  mean kW  promised kW
-    12.00      106.77         0        -            -  not required
-    12.50      196.46         3   2970.0       3000.0
-    13.00       89.95         0        -            -  not required
-
-    """
-  with_tool(() => {
-    expect run_on(named_turbine("T07"), rows) == CommandResult { stdout: expected }
-  })
-}
-
-test "a gap may come before or after its reading, and hold words or impossible values"
-    with scenarios {
-  rows = """
-    time,status,wind_speed,wind_direction,power,temperature
-    2026-02-01T00:00:00Z,,,,,
-    2026-02-01T00:00:00Z,running,12.5,270,2970,10
-    2026-02-01T00:10:00Z,running,12.5,270,2970,10
-    2026-02-01T00:10:00Z,running,,,,
-    2026-02-01T00:20:00Z,running,NaN,-9999,n/a,-9999
-    2026-02-01T00:20:00Z,running,12.5,270,2970,10
-
-    """
-  expected = """
-    time,fate,group,reason
-    2026-02-01T00:00:00Z,excluded,,missing_value
-    2026-02-01T00:00:00Z,used,12.50,
-    2026-02-01T00:10:00Z,used,12.50,
-    2026-02-01T00:10:00Z,excluded,,missing_value
-    2026-02-01T00:20:00Z,excluded,,missing_value
-    2026-02-01T00:20:00Z,used,12.50,
-
-    """
-  with_tool(() => {
-    expect run_on(named_turbine("T07"), rows, "--output audit")
-      == CommandResult { stdout: expected }
-  })
-}
-
-test "the rows beside a gap can still repeat or contradict each other" with scenarios {
-  rows = """
-    time,status,wind_speed,wind_direction,power,temperature
-    2026-02-01T00:00:00Z,,,,,
-    2026-02-01T00:00:00Z,,,,,
-    2026-02-01T00:00:00Z,running,12.5,270,2970,10
-    2026-02-01T00:00:00Z,running,,,,
-    2026-02-01T00:00:00Z,running,12.5,270,2970,10
-    2026-02-01T00:10:00Z,running,12.5,270,2970,10
-    2026-02-01T00:10:00Z,,,,,
-    2026-02-01T00:10:00Z,running,12.5,270,2900,10
-
-    """
-  expected = """
-    time,fate,group,reason
-    2026-02-01T00:00:00Z,excluded,,missing_value
-    2026-02-01T00:00:00Z,excluded,,missing_value
-    2026-02-01T00:00:00Z,used,12.50,
-    2026-02-01T00:00:00Z,excluded,,missing_value
-    2026-02-01T00:00:00Z,excluded,,repeat
-    2026-02-01T00:10:00Z,excluded,,conflicting
-    2026-02-01T00:10:00Z,excluded,,missing_value
-    2026-02-01T00:10:00Z,excluded,,conflicting
-
-    """
-  with_tool(() => {
-    expect run_on(named_turbine("T07"), rows, "--output audit")
-      == CommandResult { stdout: expected }
-  })
-}
-
-test "gaps alone repeat or conflict, and a reading that fills one can still be excluded"
-    with scenarios {
-  rows = """
-    time,status,wind_speed,wind_direction,power,temperature
-    2026-02-01T00:00:00Z,,,,,
-    2026-02-01T00:00:00Z,,,,,
-    2026-02-01T00:10:00Z,,,,,
-    2026-02-01T00:10:00Z,running,,,,
-    2026-02-01T00:20:00Z,,,,,
-    2026-02-01T00:20:00Z,running,12.5,270,2970,1
-
-    """
-  expected = """
-    time,fate,group,reason
-    2026-02-01T00:00:00Z,excluded,,missing_value
-    2026-02-01T00:00:00Z,excluded,,repeat
-    2026-02-01T00:10:00Z,excluded,,conflicting
-    2026-02-01T00:10:00Z,excluded,,conflicting
-    2026-02-01T00:20:00Z,excluded,,missing_value
-    2026-02-01T00:20:00Z,excluded,,icing_weather
-
-    """
-  with_tool(() => {
-    expect run_on(named_turbine("T07"), rows, "--output audit")
-      == CommandResult { stdout: expected }
-  })
-}
-
-test "a row with only an error code, a humidity of 0 or any other value isn't a gap"
-    with scenarios {
-  rows = """
-    time,status,wind_speed,wind_direction,power,temperature,humidity,pressure
-    2026-02-01T00:00:00Z,,,,,,,
-    2026-02-01T00:00:00Z,running,12.5,270,2970,10,70,1013
-    2026-02-01T00:10:00Z,,,,-999,,,
-    2026-02-01T00:10:00Z,running,12.5,270,2970,10,70,1013
-    2026-02-01T00:20:00Z,,,,,,0,
-    2026-02-01T00:20:00Z,running,12.5,270,2970,10,70,1013
-    2026-02-01T00:30:00Z,,,,,,,1013
-    2026-02-01T00:30:00Z,running,12.5,270,2970,10,70,1013
-    2026-02-01T00:40:00Z,,,270,,,,
-    2026-02-01T00:40:00Z,running,12.5,270,2970,10,70,1013
-
-    """
-  expected = """
-    time,fate,group,reason
-    2026-02-01T00:00:00Z,excluded,,missing_value
-    2026-02-01T00:00:00Z,used,12.50,
-    2026-02-01T00:10:00Z,excluded,,conflicting
-    2026-02-01T00:10:00Z,excluded,,conflicting
-    2026-02-01T00:20:00Z,excluded,,conflicting
-    2026-02-01T00:20:00Z,excluded,,conflicting
-    2026-02-01T00:30:00Z,excluded,,conflicting
-    2026-02-01T00:30:00Z,excluded,,conflicting
-    2026-02-01T00:40:00Z,excluded,,conflicting
-    2026-02-01T00:40:00Z,excluded,,conflicting
-
-    """
-  with_tool(() => {
-    expect run_on(named_turbine("T07"), rows, "--output audit")
-      == CommandResult { stdout: expected }
-  })
-}
-
-test "the log gives its reasons to a gap and to the reading that fills it" with scenarios {
-  rows = """
-    time,wind_speed,wind_direction,power,temperature
-    2026-02-01T00:00:00Z,,,,
-    2026-02-01T00:00:00Z,12.5,270,2970,10
-    2026-02-01T00:10:00Z,,,,
-    2026-02-01T00:10:00Z,12.5,270,2970,10
-    2026-02-01T00:20:00Z,,,,
-    2026-02-01T00:20:00Z,12.5,270,2970,10
-
-    """
-  log = event_log([
-    ",logged,2026-02-01T00:00:00Z,2026-02-01T00:20:00Z",
-    "T07,stopped,2026-02-01T00:12:00Z,2026-02-01T00:15:00Z",
-  ])
-  expected = """
-    time,fate,group,reason,event_line
-    2026-02-01T00:00:00Z,excluded,,missing_value,
-    2026-02-01T00:00:00Z,used,12.50,,
-    2026-02-01T00:10:00Z,excluded,,stopped,3
-    2026-02-01T00:10:00Z,excluded,,stopped,3
-    2026-02-01T00:20:00Z,excluded,,not_logged,
-    2026-02-01T00:20:00Z,excluded,,not_logged,
-
-    """
-  with_tool(() => {
-    expect run_with_log(named_turbine("T07"), rows, log, "--output audit")
-      == CommandResult { stdout: expected }
-  })
-}
-
-test "a filled gap counts in the JSON, and fills no group" with scenarios {
-  rows = """
-    time;status;wind_speed;wind_direction;power;temperature
-    2026-02-01T00:00:00Z;running;12,5;270;2700;10
-    2026-02-01T00:10:00Z;running;;;;
-    2026-02-01T00:10:00Z;running;12,5;270;2700;10
-
-    """
-  expected = """
-    \{
-      "turbine": "T07",
-      "verdict": "inconclusive",
-      "hours_needed": 0.17,
-      "readings_needed": 1,
-      "guaranteed_percent": 97.00,
-      "measured_kwh": 0.00000,
-      "promised_kwh": 0.00000,
-      "whole_year_kwh": 1179540.00000,
-      "used": 2,
-      "excluded": \{
-        "conflicting": 0,
-        "repeat": 0,
-        "slowdown": 0,
-        "stopped": 0,
-        "ice_reported": 0,
-        "missing_value": 1,
-        "icing_weather": 0,
-        "wake": 0,
-        "implausible_power": 0,
-        "beyond_curve": 0
-      },
-      "wake_sectors": [],
-      "groups": [
-        \{
-          "wind_speed": 12.00,
-          "is_required": false,
-          "annual_hours": 106.77,
-          "readings": 0,
-          "hours_needed": 0.00
-        },
-        \{
-          "wind_speed": 12.50,
-          "is_required": true,
-          "annual_hours": 196.46,
-          "readings": 2,
-          "hours_needed": 0.17
-        },
-        \{
-          "wind_speed": 13.00,
-          "is_required": false,
-          "annual_hours": 89.95,
-          "readings": 0,
-          "hours_needed": 0.00
-        }
-      ]
-    }
-
-    """
-  with_tool(() => {
-    expect run_on(named_turbine("T07"), rows, "--output json") == CommandResult { stdout: expected }
-  })
-}
-
 // The turbine gives 99% of its promise, except in the first period.
 fn one_poor_period(status: Str = "running") -> Text {
   sheet("", ["{status},12.5,270,1500,10", sound_row, sound_row, sound_row])

@@ -56,9 +56,8 @@ fn rule<T: json.Json>(name: Str, value: T?) -> Text? {
 pub const usual_columns = "status,wind_speed,wind_direction,power,temperature"
 pub const without_status = "wind_speed,wind_direction,power,temperature"
 
-// Cells for the usual columns. With the default terms, the first is used, at 99% of the promise.
+// Cells for the usual columns. With the default terms, they're used, at 99% of the promise.
 pub const sound = "running,12.5,270,2970,10"
-pub const gap = ",,,,"
 
 // Each row begins with its period's time of day on February 1, as in "00:10,{sound}". The columns
 // are those after `time`.
