@@ -1,5 +1,4 @@
-// Files as operators export them: joined, with other columns, or with characters that can't be
-// seen.
+// Files as operators export them: joined, with other columns, or with unseen characters.
 import server/scenarios
 import /src/csv_files { Grid, in_danish }
 import ./cases {
@@ -16,6 +15,28 @@ test "joined files with two columns of notes are read" {
   second: List<Text> = ["00:20,running,10.5,270,2700,10,,c"]
   expect run(terms, readings_csv(first, columns) + readings_csv(second, columns), output: "audit")
     == audit(["00:00,used,10.00,", "00:10,excluded,,slowdown", "00:20,used,10.50,"])
+}
+
+test "blank rows and marked headers are skipped among tabs and bars, and count as lines" {
+  readings = "\n\u{feff}time\tstatus\twind_speed\twind_direction\tpower\ttemperature\n"
+    + "2026-02-01T00:00:00Z\trunning\t12.5\t270\t2970\t10\n"
+    + "\t\t\n"
+    + "\"\"\t\"\"\t\t\t\t\n"
+    + "\u{feff}\"time\"\t\"status\"\t\"wind_speed\"\t\"wind_direction\"\t\"power\"\t"
+    + "\"temperature\"\r\n"
+    + "2026-02-01T00:10:00Z\trunning\t12.5\t270\t2970\t10\r\n"
+    + "\u{ad}\t\u{a0}\t\t\t\t\n"
+    + "2026-02-01T00:20:00Z\trunning\t12.5\t270\t2970\t10\n"
+  log = """
+    \u{feff}turbine|event|start|end
+    | |
+    \u{feff}turbine|event|start|end
+
+    \u{feff}T07|slowdown|2026-02-01T00:10:00Z|2026-02-01T00:20:00Z
+
+    """
+  expect run(Terms {}, readings, log, output: "audit")
+    == audit_with_log(["00:00,used,12.50,,", "00:10,excluded,,slowdown,5", "00:20,used,12.50,,"])
 }
 
 test "commas in the headings that aren't read don't hide the semicolons" {

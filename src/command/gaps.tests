@@ -57,6 +57,29 @@ test "a gap may come before or after its reading, and hold words or impossible v
   ])
 }
 
+test "a gap's slowdown or ice conflicts with a reading that would be used, but its stop doesn't" {
+  readings = readings_csv([
+    "00:00,slowdown,,,,",
+    "00:00,{sound}",
+    "00:10,{sound}",
+    "00:10,iced,,,,",
+    "00:20,stopped,,,,",
+    "00:20,{sound}",
+    "00:30,slowdown,,,,",
+    "00:30,running,12.5,270,2970,-3",
+  ])
+  expect run(Terms {}, readings, output: "audit") == audit([
+    "00:00,excluded,,slowdown",
+    "00:00,excluded,,conflicting",
+    "00:10,excluded,,conflicting",
+    "00:10,excluded,,ice_reported",
+    "00:20,excluded,,stopped",
+    "00:20,used,12.50,",
+    "00:30,excluded,,slowdown",
+    "00:30,excluded,,icing_weather",
+  ])
+}
+
 test "the rows beside a gap can still repeat or contradict each other" {
   readings = readings_csv([
     "00:00,{gap}",

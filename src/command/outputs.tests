@@ -70,10 +70,90 @@ test "the missing reading decides the verdict" {
   expect run(two_groups, poor).stdout.starts_with("T1: missed\n\nAnnual energy\n")
 }
 
+test "exactly the guaranteed share is a pass, from readings at both ends of a group" {
+  readings = readings_csv([
+    "00:00,running,12.25,270,2900,10",
+    "00:10,running,12.5,270,2910,10",
+    "00:20,running,12.74,270,2920,10",
+  ])
+  expected = """
+    T07: met
+
+    Annual energy
+      measured     571.7 MWh  in the groups with enough readings
+      promised     589.4 MWh  in the same groups
+      share           97.00%  97.00% is guaranteed
+      whole year  1161.9 MWh  if the other groups are as promised
+
+    Readings: 3
+      used  3
+
+    No neighbor is near enough to disturb the wind.
+
+      m/s  hours/year  readings  mean kW  promised kW
+    12.00      106.77         0        -            -  not required
+    12.50      196.46         3   2910.0       3000.0
+    13.00       89.95         0        -            -  not required
+
+    """
+  expect run(Terms {}, readings) == printed(expected)
+}
+
 test "when only the total hours are short, no wind speed is named" {
   readings = readings_csv(one_short + ["00:30,running,8,270,1000,5"])
   expect run(Terms { ..two_groups, min_total_hours: 2 }, readings).stdout
     .starts_with("T1: inconclusive\nUsable data still needed: 1.67 hours (10 readings)\n\n")
+}
+
+test "the summary has a wake across north, and other turbines' names with no byte order mark" {
+  terms = Terms {
+    neighbors: [Neighbor { name: "T06", east: 0, north: 560 }],
+    required_from: 12.0,
+    required_to: 13.0,
+    min_total_hours: 1,
+  }
+
+  readings = readings_csv([
+    "00:00,{sound}",
+    "00:10,{sound}",
+    "00:20,running,12.5,26.6,2970,10",
+    "00:30,running,12.5,360,2970,10",
+    "00:40,running,13.01,270,2970,10",
+    "00:50,running,12.75,333.4,2970,10",
+  ])
+  log = log_csv([
+    "\u{feff}T08,iced,2026-02-01T00:00:00Z,",
+    "T\u{200b}06,stopped,2026-02-01T00:00:00Z,",
+    "t06,stopped,2026-02-01T00:10:00Z,",
+  ])
+  expected = """
+    T07: inconclusive
+    Usable data still needed: 0.84 hours (5 readings)
+    Wind speeds that lack readings: 12, 13 m/s
+
+    Annual energy (provisional)
+      measured     583.5 MWh  in the groups with enough readings
+      promised     589.4 MWh  in the same groups
+      share           99.00%  97.00% is guaranteed
+      whole year  1173.6 MWh  if the other groups are as promised
+
+    Readings: 6
+      used                         4
+      turbine upwind               1
+      wind beyond the power curve  1
+
+    Events: 0 for this turbine, 3 for others (T08, T\u{200b}06)
+
+    Wind directions with a turbine upwind, in degrees
+      T06  333.5 to 26.5
+
+      m/s  hours/year  readings  mean kW  promised kW
+    12.00      106.77         0        -            -  needs 0.50 hours
+    12.50      196.46         3   2970.0       3000.0
+    13.00       89.95         1        -            -  needs 0.34 hours
+
+    """
+  expect run(terms, readings, log) == printed(expected)
 }
 
 test "with no other turbines in the log, the summary leaves out the brackets" {

@@ -34,3 +34,27 @@ test "a bad row refuses the log, even if it's another turbine's" {
   expect run(Terms {}, readings_csv(["00:00,{sound}"]), log)
     == refused("events: line 3: the end is before the start")
 }
+
+test "a short row of blank cells in quotes refuses the readings" {
+  expect run(Terms {}, readings_csv(["00:00,{sound}"]) + "\"\",\"\"\n")
+    == refused("readings: a row has a different number of cells than the header, on line 3")
+}
+
+test "ditto marks refuse the log, at the line where they begin" {
+  log = log_csv([
+    "T07,iced,2026-02-01T00:50:00Z,",
+    "\",slowdown,2026-02-01T00:00:00Z,",
+    "\",slowdown,2026-02-01T00:10:00Z,",
+  ])
+  expect run(Terms {}, readings_csv(["00:00,{sound}"]), log)
+    == refused("events: line 3: a quote runs on into the next row")
+}
+
+test "a quote that runs from the header into the only row refuses the readings" {
+  readings = """
+    status,time,wind_speed,wind_direction,power,temperature,"note
+    running",2026-02-01T00:00:00Z,12.5,270,2970,10,note
+
+    """
+  expect run(Terms {}, readings) == refused("readings: line 1: a quote runs on into the next row")
+}
