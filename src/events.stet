@@ -1,8 +1,9 @@
 // The farm's log of slowdowns, stops and icing, and the CSV file that it comes in.
 import time
 import unicode
-import ./names { turbine_key }
-import ./sheet { Heading, Row, RunawayQuote, byte_order_mark, read_rows }
+import ./names { as_printed, turbine_key }
+import ./quotes { RunawayQuote }
+import ./sheet { Heading, Row, read_rows }
 
 // `logged` isn't something that happened, but a span for which the log is complete.
 pub type EventKind = slowdown | stopped | iced | logged
@@ -77,10 +78,7 @@ fn to_event(row: Row) -> Event {
   end = parse_end(Column.end.cell(row))
   if end is some(moment) and moment < start { fail EventProblem.ends_before_start }
   if end is none and kind is :logged { fail EventProblem.logged_without_end }
-
-  // An export that's joined on without its header may begin with a mark, which can't be seen.
-  turbine = unicode.trim(Column.turbine.cell(row).trim_prefix(byte_order_mark))
-  Event { turbine, kind, start, end, line: row.line }
+  Event { turbine: as_printed(Column.turbine.cell(row)), kind, start, end, line: row.line }
 }
 
 fn parse_end(cell: Str) -> Moment? {

@@ -1,7 +1,8 @@
-// How headings and turbines' names are compared, so that what can't be seen makes no difference.
+// What's done with the characters that can't be seen, in headings, turbines' names and blank rows.
 import unicode
 
-// Drops what's ignored, makes any white space an ordinary space, and trims the ends.
+// Names are compared in this form, so that what can't be seen makes no difference. It drops what's
+// ignored, makes any white space an ordinary space, and trims the ends.
 pub fn as_seen(name: Str) -> Text {
   var seen = ""
   for char in name.chars {
@@ -24,3 +25,14 @@ pub fn looks_blank(text: Str) -> Bool {
 fn is_ignored(char: Char) -> Bool {
   char is '\u{ad}' | '\u{200b}'..='\u{200f}' | '\u{2060}' | '\u{feff}'
 }
+
+// Each export may begin with one, so in files that are joined it can come before any line.
+// Comparisons ignore it, as above, so it's only taken off for the CSV reader and for printing.
+const byte_order_mark = "\u{feff}"
+
+pub fn has_byte_order_mark(text: Str) -> Bool { text.starts_with(byte_order_mark) }
+pub fn without_byte_order_mark(text: Str) -> Str { text.trim_prefix(byte_order_mark) }
+
+// A name from a file, as the summary and the JSON give it. The mark belongs to the file and not to
+// the name, but any other unseen character inside it is kept.
+pub fn as_printed(cell: Str) -> Str { unicode.trim(without_byte_order_mark(cell)) }

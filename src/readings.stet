@@ -3,7 +3,8 @@ import csv { DecimalMark }
 import time
 import ./contract { Contract }
 import ./events { Event, has_logged_span }
-import ./sheet { Heading, Row, RunawayQuote, read_rows }
+import ./quotes { RunawayQuote }
+import ./sheet { Heading, Row, read_rows }
 import ./units {
   Celsius, Degrees, Direction, Hectopascals, Kilowatts, MetersPerSecond, Percent, Power, Pressure,
   Share, Speed, Temperature,

@@ -1,7 +1,8 @@
 // Reads the rows of a CSV file that an operator has exported, and may have joined or edited.
 import csv { DecimalMark }
-import time
-import ./names { as_seen, looks_blank }
+import ./names { as_seen }
+import ./quotes
+import ./skipped
 
 // The name is in lower case.
 pub data Heading { name: Str, is_needed: Bool }
@@ -12,8 +13,6 @@ pub MissingColumn is Shown {
   fn text(self) -> Text { "there's no column called {@column}" }
 }
 
-pub data RunawayQuote { line: Int }
-
 pub type Row { pub line: Int, pub mark: DecimalMark, cells: [Text], positions: [Int?] }
 
 // `column` is a position among the headings. It's none if the file has no such column.
@@ -21,63 +20,33 @@ pub fn Row.cell(self, column: Int) -> Str? { @cells[try @positions[column]].trim
 
 const spaces = ascii_set(" \t")
 
-// Parses each row that isn't blank or a header, in the file's order.
+// Parses each row that isn't skipped, in the file's order.
 pub fn read_rows<T: Owned, E>(
   source: Str,
   headings: [Heading],
   parse: fn(Row) -> T fails E,
 ) -> List<T> {
-  text = tidied(source)
+  text = skipped.prepared(source)
   separator = find_separator(text, headings)
   mark: DecimalMark = if separator == ';' { :comma } else { :point }
   var rows = csv.reader(text, separator), parsed = List<T>()
   header = if rows.next() { copy rows.row } else { List<Text>() }
   header_line = rows.line
-  check_quotes(header, separator, header_line)
+  quotes.check_row(header, separator, header_line)
   positions = find_columns(header, header_line, headings)
   while rows.next() {
     if rows.row.size != header.size {
       fail csv.ParseError { line: rows.line, kind: :wrong_cell_count }
     }
 
-    check_quotes(rows.row, separator, rows.line)
-    if rows.row.all(cell => looks_blank(cell)) { continue }  // Its cells were quoted, or unseen.
-    if rows.row == header { continue }                       // Another export begins here.
+    quotes.check_row(rows.row, separator, rows.line)
+    if skipped.is_skipped(rows.row, header) { continue }
     parsed.push(parse(Row { line: rows.line, mark, cells: rows.row, positions }))
   }
 
-  // A quote may run from the header into the last row, whose other cells then pass for headings.
-  // From any other row, it leaves the next one too short.
-  if parsed.is_empty()
-      and header.any(cell => cell.has('\n'))
-      and header.any(cell => is_time(cell)) {
-    fail RunawayQuote { line: header_line }
-  }
-
+  if parsed.is_empty() { quotes.check_header_with_no_rows(header, header_line) }
   parsed
 }
-
-// Empties blank rows, since the reader skips an empty line and still counts it, but refuses a blank
-// row of the wrong length. It also drops the byte order mark before each export's header, which the
-// reader only allows once.
-fn tidied(source: Str) -> Text {
-  var text = "", header = ""
-  for line in source.lines() {
-    unmarked = line.trim_prefix(byte_order_mark)
-    if unmarked.skip(0, spaces_and_separators) < unmarked.size {
-      if header.is_empty() { header = unmarked.replace(`"`, "") }
-      is_marked_header = line.starts_with(byte_order_mark) and unmarked.replace(`"`, "") == header
-      text.add(if is_marked_header { unmarked } else { line })
-    }
-
-    text.push('\n')
-  }
-
-  text
-}
-
-pub const byte_order_mark = "\u{feff}"
-const spaces_and_separators = ascii_set(" \t,;|")
 
 const separators: List<csv.Separator> = [',', ';', '\t', '|']
 
@@ -112,16 +81,3 @@ fn find_columns(header: [Text], line: Size, headings: [Heading]) -> List<Int?> {
     position
   })
 }
-
-// Two stray quotes, such as ditto marks, make one cell of all that's between them, and the rows
-// there would be lost. A cell of several lines may be a note, but not if it has a row's time in it.
-fn check_quotes(cells: [Text], separator: csv.Separator, line: Int) {
-  for cell in cells {
-    if not cell.has('\n') { continue }
-    for text in cell.lines() {
-      if text.split(separator).any(piece => is_time(piece)) { fail RunawayQuote { line } }
-    }
-  }
-}
-
-fn is_time(cell: Str) -> Bool { time.parse(cell.trim()) is not none }
