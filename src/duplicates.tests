@@ -7,7 +7,7 @@ test "a copy is a repeat, wherever it is in the file" {
   expect standings([second, first, second, first]) == [:original, :original, :repeat, :repeat]
 }
 
-test "when readings of one period disagree, all of them conflict" {
+test "when readings of one period differ, all of them conflict" {
   slowed = Reading { ..first, status: :slowdown }
   expect standings([first, first, second, slowed])
     == [:conflicting, :conflicting, :original, :conflicting]
@@ -20,9 +20,16 @@ test "gaps are set aside where their period has another reading, before or after
     == [:conflicting, :filled_gap, :conflicting]
 }
 
-test "gaps repeat and contradict each other where their period has nothing else" {
+test "gaps repeat and conflict with each other where their period has nothing else" {
   expect standings([gap(0), gap(0), second]) == [:original, :repeat, :original]
   expect standings([gap(0), gap(0, :running)]) == [:conflicting, :conflicting]
+}
+
+test "a gap that says slowdown or iced overrules its period's ordinary row, and nothing else" {
+  marked = gap(0, each(:slowdown, :iced))
+  expect standings([first, marked, first, second]) == [:overruled, :filled_gap, :repeat, :original]
+  expect standings([marked]) == [:original]
+  expect standings([first, gap(0, :stopped)]) == [:original, :filled_gap]
 }
 
 test "a row with any one value isn't a gap" {

@@ -3,7 +3,7 @@ part proofs/guarantee
 
 import ./citations { event_lines, is_event_line }
 import ./contract { Contract, Rules, Width }
-import ./duplicates { is_contradicted, is_filled_gap, is_hindered, is_original }
+import ./duplicates { is_conflicting, is_filled_gap, is_overruled, is_repeat, standing_of }
 import ./energy { AnnualEnergy, all_deliver, all_fall_short, annual_energy, is_energy_of }
 import ./events { Event, EventCounts, count_events }
 import ./groups {
@@ -12,8 +12,7 @@ import ./groups {
 }
 import ./readings { Reading, is_gap }
 import ./screening {
-  Fate, Sample, is_reason_for, is_sample_of, is_undisturbed, is_usable, screen, stands,
-  used_samples,
+  Fate, Sample, is_reason_for, is_sample_of, is_undisturbed, is_usable, screen, used_samples,
 }
 import ./timeline { has_own_rows_of, same_rows_give_same_findings }
 import ./verdict {
@@ -103,7 +102,8 @@ pub fn assess(contract: Contract, readings: [Reading], log: List<Event>? = none)
   // Good evidence isn't thrown away, and nothing else is used.
   claim every i in 0..readings.size {
     (result.fates[i] is :used(_))
-      == (stands(readings, i) and is_usable(contract, result.sectors, events, readings[i]))
+      == (standing_of(readings, i) == :original
+        and is_usable(contract, result.sectors, events, readings[i]))
   }
 
   // A period is used at most once, and never if any row says that it was slowed down.
@@ -127,10 +127,10 @@ pub fn assess(contract: Contract, readings: [Reading], log: List<Event>? = none)
   // Where a period has only gaps, or none, any two rows that differ conflict, and a copy repeats.
   claim every i in 0..readings.size {
     if not is_mixed(readings, readings[i].start) {
-      is_disputed = any row in readings { row.start == readings[i].start and row != readings[i] }
-      (result.fates[i] == :excluded(:conflicting)) == is_disputed
+      differs = any row in readings { row.start == readings[i].start and row != readings[i] }
+      (result.fates[i] == :excluded(:conflicting)) == differs
         and (result.fates[i] == :excluded(:repeat))
-          == (not is_disputed and any j in 0..i { readings[j] == readings[i] })
+          == (not differs and any j in 0..i { readings[j] == readings[i] })
     }
   }
 
@@ -253,9 +253,8 @@ pub proof fn filled_gap_is_judged_alone(
   }
 }
 
-// A row that isn't a gap keeps its fate when gaps are moved, added or taken out, unless that
-// changes whether one reports a slowdown or ice in its period. It's at `i` in one list and `j` in
-// the other.
+// An ordinary row keeps its fate when gaps are moved, added or taken out, unless that changes
+// whether it's overruled. It's at `i` in one list and `j` in the other.
 pub proof fn other_rows_ignore_gaps(
   contract: Contract,
   readings: [Reading],
@@ -269,17 +268,17 @@ pub proof fn other_rows_ignore_gaps(
   require every row in readings { is_gap(row) or other.has(row) }
   require every row in other { is_gap(row) or readings.has(row) }
   require readings[..i].has(readings[i]) == other[..j].has(other[j])
-  require is_hindered(readings, readings[i]) == is_hindered(other, other[j])
+  require is_overruled(readings, readings[i]) == is_overruled(other, other[j])
 
   claim if assess(contract, readings, log) returns first
       and assess(contract, other, log) returns second {
     first.fates[i] == second.fates[j]
   }
 
-  prove is_contradicted(readings, readings[i]) == is_contradicted(other, other[j])
+  prove is_conflicting(readings, readings[i]) == is_conflicting(other, other[j])
 
-  original_is_first_and_undisputed(readings, i)
-  original_is_first_and_undisputed(other, j)
+  prove is_repeat(readings, i) == is_repeat(other, j)
+
   if assess(contract, readings, log) returns first and assess(contract, other, log) returns second {
     prove first.sectors == second.sectors
   }
@@ -349,8 +348,8 @@ pub proof fn no_fewer_would_do(
   }
 }
 
-// The data that's asked for is enough, as long as it contradicts none of the first `had` readings,
-// even by a gap's slowdown or ice. It may fill in their gaps.
+// The data that's asked for is enough, as long as it neither conflicts with nor overrules any of
+// the first `had` readings. It may fill in their gaps.
 pub proof fn what_is_asked_for_is_enough(
   contract: Contract,
   readings: [Reading],
@@ -360,8 +359,8 @@ pub proof fn what_is_asked_for_is_enough(
   require had <= readings.size
   require every i in 0..had {
     if not is_gap(readings[i]) {
-      not is_contradicted(readings[had..], readings[i])
-        and not is_hindered(readings[had..], readings[i])
+      not is_conflicting(readings[had..], readings[i])
+        and not is_overruled(readings[had..], readings[i])
     }
   }
 
@@ -378,7 +377,9 @@ pub proof fn what_is_asked_for_is_enough(
       and supplies_needs(rules, earlier, later.fates[had..]) {
     prove earlier.sectors == later.sectors
     prove every i in 0..had {
-      if not is_gap(readings[i]) and stands(readings[..had], i) { stands(readings, i) }
+      if not is_gap(readings[i]) and standing_of(readings[..had], i) == :original {
+        standing_of(readings, i) == :original
+      }
     }
 
     prove every i in 0..had {

@@ -85,8 +85,8 @@ fn fate(contract: Contract, readings: [Reading], own: [Event], i: Int) -> Fate {
   outcome = fate_among(contract, others, own, position)
 
   // Rule 2 holds even if only a gap tells of the order or the ice.
-  is_ruled_out = gaps.any(row => row.status == :slowdown or row.status == :iced)
-  if outcome is :used(_) and is_ruled_out { :excluded(:conflicting) } else { outcome }
+  is_overruled = gaps.any(row => row.status == :slowdown or row.status == :iced)
+  if outcome is :used(_) and is_overruled { :excluded(:conflicting) } else { outcome }
 }
 
 fn measurements(row: Reading) -> Int {
@@ -157,7 +157,7 @@ fn touches(contract: Contract, event: Event, reading: Reading) -> Bool {
   reading.start - end < 1m * contract.rules.recovery_minutes
 }
 
-// A gap in the log would begin at the period's start, or where a logged span ends.
+// Time that the log leaves out would begin at the period's start, or where a logged span ends.
 fn is_outside_log(own: [Event], reading: Reading) -> Bool {
   spans = own.filter(event => event.kind == :logged).map(event => {
     (event.start, max(event.end else panic("a logged span ends"), event.start + 1us))

@@ -2,9 +2,7 @@
 import ./air
 import ./contract { Contract, Rules }
 import ./curve { Curve, PromisedPower, promised_at }
-import ./duplicates {
-  hindered_periods, is_contradicted, is_filled_gap, is_hindered, is_original, standings,
-}
+import ./duplicates { standing_of, standings }
 import ./events { Event }
 import ./readings { Reading }
 import ./timeline { Findings, Timeline, findings_for }
@@ -16,7 +14,7 @@ pub type Fate = used(Sample) | excluded(Reason)
 // What the turbine gave in one usable period, and what was promised for that wind.
 pub data Sample { wind_speed: Speed, power: Power, promised: PromisedPower }
 
-// If several apply, the first is given. Only a conflict with a gap's status comes last.
+// If several apply, the first is given. Only an overruled reading's conflict comes last.
 pub table Reason    | label: Str {
   conflicting       | "conflicting readings for one period"
   repeat            | "repeat of an earlier reading"
@@ -41,7 +39,7 @@ pub fn screen(
   claim result.size == readings.size
   claim every i in 0..readings.size {
     (result[i] is :used(_))
-      == (stands(readings, i) and is_usable(contract, sectors, log, readings[i]))
+      == (standing_of(readings, i) == :original and is_usable(contract, sectors, log, readings[i]))
   }
 
   claim every i in 0..readings.size {
@@ -53,16 +51,19 @@ pub fn screen(
   }
 
   standing = standings(readings)
-  hindered = hindered_periods(readings)
   timeline = Timeline.of(contract, log)
   List.filled_by(readings.size, i => match standing[i] {
-    :original | :filled_gap => {
-      start = readings[i].start
-      fate = screen_one(contract, sectors, timeline.findings(start), readings[i])
-      if fate is :used(_) and hindered.has(start) { :excluded(:conflicting) } else { fate }
-    }
-    :repeat => :excluded(:repeat)
     :conflicting => :excluded(:conflicting)
+    :repeat => :excluded(:repeat)
+    :original | :filled_gap =>
+      screen_one(contract, sectors, timeline.findings(readings[i].start), readings[i])
+
+    // The gap may be the only record of the slowdown or ice, so the period can't be used. But a
+    // reason of the reading's own says more than a conflict does.
+    :overruled => {
+      alone = screen_one(contract, sectors, timeline.findings(readings[i].start), readings[i])
+      if alone is :used(_) { :excluded(:conflicting) } else { alone }
+    }
   })
 }
 
@@ -79,11 +80,7 @@ pub fn count_excluded(fates: [Fate], reason: Reason) -> Int {
   fates.count(fate => fate == :excluded(reason))
 }
 
-// The other rows for its period are no reason to exclude the reading at `i`.
-pub spec fn stands(readings: [Reading], i: Int) -> Bool {
-  is_original(readings, i) and not is_hindered(readings, readings[i])
-}
-
+// There's nothing against it, unless that's in another row for its period.
 pub spec fn is_usable(
   contract: Contract,
   sectors: [Sector],
@@ -113,8 +110,8 @@ pub spec fn is_undisturbed(rules: Rules, sectors: [Sector], reading: Reading) ->
       or (reading.humidity is some(humidity) and 1 < humidity < rules.icing_min_humidity))
 }
 
-// The reason is true of the reading at `i`, and none that comes before it in the table is. But a
-// gap's slowdown or ice only conflicts with a reading that has nothing else against it.
+// The reason is true of the reading at `i`, and none that comes before it in the table is. But one
+// that's overruled is only `conflicting` if it has nothing else against it.
 pub spec fn is_reason_for(
   contract: Contract,
   sectors: [Sector],
@@ -124,13 +121,11 @@ pub spec fn is_reason_for(
   reason: Reason,
 ) -> Bool {
   reading = readings.get(i) else return false
-  if is_contradicted(readings, reading) { return reason == :conflicting }
-  if not is_original(readings, i) and not is_filled_gap(readings, reading) {
-    return reason == :repeat
-  }
-
+  standing = standing_of(readings, i)
+  if standing == :conflicting { return reason == :conflicting }
+  if standing == :repeat { return reason == :repeat }
   if is_usable(contract, sectors, log, reading) {
-    return is_hindered(readings, reading) and reason == :conflicting
+    return standing == :overruled and reason == :conflicting
   }
 
   is_first_fault(contract, sectors, findings_for(contract, log, reading.start), reading, reason)

@@ -11,7 +11,7 @@ pub spec fn Span.overlaps(self, other: Span) -> Bool { @start < other.end and ot
 pub type SpanSet { runs: List<Span> }
   claim are_apart(@runs)
 
-// They're in order, with a gap after each.
+// They're in order, and none touches the next.
 spec fn are_apart(runs: [Span]) -> Bool {
   every j in 0..runs.size {
     every i in 0..j { runs[i].end < runs[j].start }

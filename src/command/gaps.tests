@@ -80,7 +80,7 @@ test "a gap's slowdown or ice conflicts with a reading that would be used, but i
   ])
 }
 
-test "the rows beside a gap can still repeat or contradict each other" {
+test "the rows beside a gap can still repeat or conflict with each other" {
   readings = readings_csv([
     "00:00,{gap}",
     "00:00,{gap}",

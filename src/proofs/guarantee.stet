@@ -102,7 +102,7 @@ spec fn is_counted(rules: Rules, assessment: Assessment) -> Bool {
     }
 }
 
-// New rows can contradict an earlier reading, but can't make it usable.
+// New rows can conflict with an earlier reading, but can't make it usable.
 proof fn only_added_fates_help(rules: Rules, earlier: Assessment, later: Assessment) {
   require are_comparable(rules, earlier, later), has_enough_evidence(rules, later.groups)
   require every i in 0..earlier.fates.size {
@@ -166,7 +166,8 @@ spec fn are_fates_for(
   fates: [Fate],
 ) -> Bool {
   fates.size == readings.size and every i in 0..readings.size {
-    is_used = stands(readings, i) and is_usable(contract, sectors, log, readings[i])
+    is_used =
+      standing_of(readings, i) == :original and is_usable(contract, sectors, log, readings[i])
     match fates[i] {
       :used(sample) => is_used and is_sample_of(contract, readings[i], sample)
       :excluded(reason) =>
@@ -194,11 +195,4 @@ proof fn same_rows_give_same_fates(
   prove every i in 0..readings.size { first[i] == second[i] } by {
     same_rows_give_same_findings(contract, log, other, readings[i].start)
   }
-}
-
-proof fn original_is_first_and_undisputed(readings: [Reading], i: Size) {
-  require i < readings.size and not is_gap(readings[i])
-
-  claim is_original(readings, i)
-    == (not is_contradicted(readings, readings[i]) and not readings[..i].has(readings[i]))
 }
