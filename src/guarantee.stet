@@ -1,4 +1,6 @@
-// Takes a contract and its readings to a verdict, and states what's proved of that.
+// Takes a contract and its readings to a verdict, and states what's proved of that. The claims are
+// in the order of the rules in NOTES.md. Those that compare two calls are lemmas, below `assess`.
+// Rules 10 and 11 are only tested.
 part proofs/guarantee
 
 import ./citations { event_lines, is_event_line }
@@ -36,7 +38,8 @@ pub fn assess(contract: Contract, readings: [Reading], log: List<Event>? = none)
   spec rules = contract.rules
   spec events = events_in(log)
 
-  // Every reading is either excluded, or is in one group with its own values.
+  // RULE 1. Every reading is either used once or excluded with a reason.
+  // One that's used is in one group, with its own values.
   claim result.fates.size == readings.size
   claim result.groups.sum(group => group.samples.size) == result.fates.count(f => f is :used(_))
   claim every group in result.groups {
@@ -44,15 +47,77 @@ pub fn assess(contract: Contract, readings: [Reading], log: List<Event>? = none)
   }
 
   claim every i in 0..readings.size {
-    if result.fates[i] is :used(sample) {
-      is_sample_of(contract, readings[i], sample)
-        and is_undisturbed(rules, result.sectors, readings[i])
+    if result.fates[i] is :used(sample) { is_sample_of(contract, readings[i], sample) }
+  }
+
+  // No ten minutes are counted twice.
+  claim every i in 0..readings.size {
+    every j in 0..readings.size {
+      if result.fates[i] is :used(_) and readings[j].start == readings[i].start {
+        j == i or result.fates[j] is :excluded(_)
+      }
     }
   }
 
-  // A listed error code never counts as power, for or against the turbine.
+  // Good evidence isn't thrown away, and nothing else is used.
   claim every i in 0..readings.size {
-    if result.fates[i] is :used(sample) { not rules.power_error_codes.has(sample.power) }
+    (result.fates[i] is :used(_))
+      == (standing_of(readings, i) == :original
+        and is_usable(contract, result.sectors, events, readings[i]))
+  }
+
+  // An exclusion gives the first reason that's true of the reading.
+  claim every i in 0..readings.size {
+    if result.fates[i] is :excluded(reason) {
+      is_reason_for(contract, result.sectors, events, readings, i, reason)
+    }
+  }
+
+  // Where a period has only gaps, or none, any two rows that differ conflict, and a copy repeats.
+  claim every i in 0..readings.size {
+    if not is_mixed(readings, readings[i].start) {
+      differs = any row in readings { row.start == readings[i].start and row != readings[i] }
+      (result.fates[i] == :excluded(:conflicting)) == differs
+        and (result.fates[i] == :excluded(:repeat))
+          == (not differs and any j in 0..i { readings[j] == readings[i] })
+    }
+  }
+
+  // With a log, each reading has the lowest line whose event gives its reason, or else none.
+  claim (result.events is none) == (log is none)
+  claim if log is not none {
+    result.event_lines.size == readings.size and every i in 0..readings.size {
+      is_event_line(contract, events, readings[i].start, result.fates[i], result.event_lines[i])
+    }
+  }
+
+  // RULE 2. A period with an ordered slowdown, icing or a turbine upwind is never used.
+  claim every i in 0..readings.size {
+    if result.fates[i] is :used(_) { is_undisturbed(rules, result.sectors, readings[i]) }
+  }
+
+  // No row of a used period says `slowdown` or `iced`, not even a gap.
+  claim every i in 0..readings.size {
+    every row in readings {
+      if result.fates[i] is :used(_) and row.start == readings[i].start {
+        row.status != :slowdown and row.status != :iced
+      }
+    }
+  }
+
+  // No instant of a used period is in one of the log's slowdowns, stops or icings, or is its start.
+  claim every i in 0..readings.size {
+    every event in events {
+      every instant: Moment {
+        if result.fates[i] is :used(_)
+            and event.kind != :logged
+            and event.applies_to(contract.turbine.name)
+            and 0s <= instant - readings[i].start < 10m {
+          instant < event.start
+            or (instant > event.start and event.end is some(end) and instant >= end)
+        }
+      }
+    }
   }
 
   // Cold air is used only if its recorded humidity is above 1% and below the icing limit.
@@ -61,13 +126,6 @@ pub fn assess(contract: Contract, readings: [Reading], log: List<Event>? = none)
         and readings[i].temperature is some(temperature)
         and temperature <= rules.icing_max_temperature {
       readings[i].humidity is some(humidity) and 1 < humidity < rules.icing_min_humidity
-    }
-  }
-
-  // An exclusion gives the first reason that's true of the reading.
-  claim every i in 0..readings.size {
-    if result.fates[i] is :excluded(reason) {
-      is_reason_for(contract, result.sectors, events, readings, i, reason)
     }
   }
 
@@ -96,69 +154,19 @@ pub fn assess(contract: Contract, readings: [Reading], log: List<Event>? = none)
     }
   }
 
-  // Some wind is free of wakes, or the hours that are asked for could never come.
-  claim has_free_direction(result.sectors)
-
-  // Good evidence isn't thrown away, and nothing else is used.
+  // RULE 3. A listed error code never counts as power, for or against the turbine.
   claim every i in 0..readings.size {
-    (result.fates[i] is :used(_))
-      == (standing_of(readings, i) == :original
-        and is_usable(contract, result.sectors, events, readings[i]))
+    if result.fates[i] is :used(sample) { not rules.power_error_codes.has(sample.power) }
   }
 
-  // A period is used at most once, and never if any row says that it was slowed down.
+  // RULE 4. A gap is never used. That its place doesn't matter is `other_rows_ignore_gaps`.
   claim every i in 0..readings.size {
-    every j in 0..readings.size {
-      if result.fates[i] is :used(_) and readings[j].start == readings[i].start {
-        readings[j].status != :slowdown and (j == i or result.fates[j] is :excluded(_))
-      }
-    }
+    if result.fates[i] is :used(_) { not is_gap(readings[i]) }
   }
 
-  // A gap is never used. Nor is a period if any row, even a gap, says that it was iced.
-  claim every i in 0..readings.size {
-    if result.fates[i] is :used(_) {
-      not is_gap(readings[i]) and every row in readings {
-        if row.start == readings[i].start { row.status != :iced }
-      }
-    }
-  }
+  // RULE 5, on the order of the log's rows, is `only_own_rows_matter`.
 
-  // Where a period has only gaps, or none, any two rows that differ conflict, and a copy repeats.
-  claim every i in 0..readings.size {
-    if not is_mixed(readings, readings[i].start) {
-      differs = any row in readings { row.start == readings[i].start and row != readings[i] }
-      (result.fates[i] == :excluded(:conflicting)) == differs
-        and (result.fates[i] == :excluded(:repeat))
-          == (not differs and any j in 0..i { readings[j] == readings[i] })
-    }
-  }
-
-  // No instant of a used period is in one of the log's slowdowns, stops or icings, or is its start.
-  claim every i in 0..readings.size {
-    every event in events {
-      every instant: Moment {
-        if result.fates[i] is :used(_)
-            and event.kind != :logged
-            and event.applies_to(contract.turbine.name)
-            and 0s <= instant - readings[i].start < 10m {
-          instant < event.start
-            or (instant > event.start and event.end is some(end) and instant >= end)
-        }
-      }
-    }
-  }
-
-  // With a log, each reading has the lowest line whose event gives its reason, or else none.
-  claim (result.events is none) == (log is none)
-  claim if log is not none {
-    result.event_lines.size == readings.size and every i in 0..readings.size {
-      is_event_line(contract, events, readings[i].start, result.fates[i], result.event_lines[i])
-    }
-  }
-
-  // There's no pass or failure while a required wind speed has too few readings.
-  claim (result.verdict is :inconclusive) == (result.readings_needed > 0)
+  // RULE 6. There's no pass or failure while a required wind speed has too few readings.
   claim if result.verdict is not :inconclusive {
     every number: Size {
       if group_number(rules.group_width, rules.required_from) <= number
@@ -172,8 +180,21 @@ pub fn assess(contract: Contract, readings: [Reading], log: List<Event>? = none)
   // Nor is a verdict held back once the contract's rules are satisfied.
   claim (result.verdict is not :inconclusive) == has_enough_evidence(rules, result.groups)
 
-  // What's asked for covers what each group lacks. The two lemmas below show that it's exact.
+  // RULE 7. The answer says how much data is still needed, which covers what each group lacks.
+  // `no_fewer_would_do` and `what_is_asked_for_is_enough` show that it's exact.
+  claim (result.verdict is :inconclusive) == (result.readings_needed > 0)
   claim result.readings_needed == fewest_readings(rules, result.groups)
+
+  // Some wind is free of wakes, or the hours that are asked for could never come.
+  claim has_free_direction(result.sectors)
+
+  // RULE 8. A pass or a failure follows from the energy that's reported, and that from the groups.
+  claim is_energy_of(contract, result.groups, result.energy)
+  claim if result.verdict is not :inconclusive {
+    (result.verdict is :met)
+      == (result.energy.measured * 10_000
+        >= result.energy.promised * rules.guaranteed_percent.units)
+  }
 
   // Each wind speed of the curve has one group, with the weight that the contract gives it.
   claim spans_curve(contract, result.groups)
@@ -183,21 +204,13 @@ pub fn assess(contract: Contract, readings: [Reading], log: List<Event>? = none)
       and group.annual_hours == annual_hours(contract, group.number)
   }
 
-  // The energy that's reported comes from those groups, and the verdict from that energy.
-  claim is_energy_of(contract, result.groups, result.energy)
-  claim if result.verdict is not :inconclusive {
-    (result.verdict is :met)
-      == (result.energy.measured * 10_000
-        >= result.energy.promised * rules.guaranteed_percent.units)
-  }
-
   // The share that's shown never contradicts the verdict.
   claim if result.verdict is not :inconclusive
       and result.energy.percent_of_promise() returns some(share) {
     (result.verdict is :met) == (share >= rules.guaranteed_percent)
   }
 
-  // A good turbine is never failed, and a bad one is never passed.
+  // RULE 9. A good turbine is never failed, and a bad one is never passed.
   claim if all_deliver(rules.guaranteed_percent, used_samples(result.fates)) {
     result.verdict is not :missed
   }
@@ -238,7 +251,7 @@ spec fn is_mixed(readings: [Reading], start: Moment) -> Bool {
     and (any row in readings { row.start == start and not is_gap(row) })
 }
 
-// A gap that another row fills has the fate that it would have as the only row.
+// RULE 1. A gap that another row fills has the fate that it would have as the only row.
 pub proof fn filled_gap_is_judged_alone(
   contract: Contract,
   readings: [Reading],
@@ -253,8 +266,8 @@ pub proof fn filled_gap_is_judged_alone(
   }
 }
 
-// An ordinary row keeps its fate when gaps are moved, added or taken out, unless that changes
-// whether it's overruled. It's at `i` in one list and `j` in the other.
+// RULE 4. An ordinary row keeps its fate when gaps are moved, added or taken out, unless that
+// changes whether it's overruled. It's at `i` in one list and `j` in the other.
 pub proof fn other_rows_ignore_gaps(
   contract: Contract,
   readings: [Reading],
@@ -284,8 +297,8 @@ pub proof fn other_rows_ignore_gaps(
   }
 }
 
-// Two logs give the same fates if they have the same rows for this turbine, in whatever order and
-// however often.
+// RULE 5. Two logs give the same fates if they have the same rows for this turbine, in whatever
+// order and however often.
 pub proof fn only_own_rows_matter(
   contract: Contract,
   readings: [Reading],
@@ -315,8 +328,8 @@ pub proof fn only_own_rows_matter(
   }
 }
 
-// No less data would do. Whatever follows the first `had` readings, it can only give a verdict if
-// it has as many usable readings as were asked for, both in all and in each group.
+// RULE 7. No less data would do. Whatever follows the first `had` readings, it can only give a
+// verdict if it has as many usable readings as were asked for, both in all and in each group.
 pub proof fn no_fewer_would_do(
   contract: Contract,
   readings: [Reading],
@@ -348,8 +361,8 @@ pub proof fn no_fewer_would_do(
   }
 }
 
-// The data that's asked for is enough, as long as it neither conflicts with nor overrules any of
-// the first `had` readings. It may fill in their gaps.
+// RULE 7. The data that's asked for is enough, as long as it neither conflicts with nor overrules
+// any of the first `had` readings. It may fill in their gaps.
 pub proof fn what_is_asked_for_is_enough(
   contract: Contract,
   readings: [Reading],

@@ -165,15 +165,20 @@ spec fn are_fates_for(
   readings: [Reading],
   fates: [Fate],
 ) -> Bool {
-  fates.size == readings.size and every i in 0..readings.size {
-    is_used =
-      standing_of(readings, i) == :original and is_usable(contract, sectors, log, readings[i])
-    match fates[i] {
-      :used(sample) => is_used and is_sample_of(contract, readings[i], sample)
-      :excluded(reason) =>
-        not is_used and is_reason_for(contract, sectors, log, readings, i, reason)
+  fates.size == readings.size
+    and (every i in 0..readings.size {
+      (fates[i] is :used(_))
+        == (standing_of(readings, i) == :original
+          and is_usable(contract, sectors, log, readings[i]))
+    })
+    and (every i in 0..readings.size {
+      if fates[i] is :used(sample) { is_sample_of(contract, readings[i], sample) }
+    })
+    and every i in 0..readings.size {
+      if fates[i] is :excluded(reason) {
+        is_reason_for(contract, sectors, log, readings, i, reason)
+      }
     }
-  }
 }
 
 // Those claims leave room for only one fate, once it's known what the log says of the period.
