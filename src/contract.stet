@@ -61,7 +61,10 @@ pub fn Contract.from_json(source: [u8]) -> Contract fails json.Error {
     if e.path == "rules.guaranteed_percent"
         and guarantee_in(source) is some(number)
         and number <= 1.0 {
-      fail json.Error { ..e, reason: "must be 1.01 to 100, and 97% is written 97" }
+      // A `where` can't take its message from a constant, so this has Guarantee give its own.
+      _ = json.decode<Guarantee>("0") catch too_low {
+        fail json.Error { ..e, reason: too_low.reason }
+      }
     }
 
     fail e

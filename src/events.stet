@@ -9,15 +9,14 @@ import ./sheet { Heading, Row, read_rows }
 pub type EventKind = slowdown | stopped | iced | logged
 
 // It includes its start but not its end. One that ends as it starts still includes that moment.
+// A row that would break its `where` is refused with an EventProblem, which has the message.
 pub data Event {
   turbine: Text,  // It's blank for the whole farm.
   kind: EventKind,
   start: Moment,
   end: Moment?,  // It's none if the event is still going on.
   line: Int,     // What the audit knows it by. In a file, the header is line 1.
-}
-  where (end else start) >= start, "the end is before the start",
-    kind != :logged or end is not none, "a logged span has to have an end"
+} where (end else start) >= start, kind != :logged or end is not none
 
 pub fn Event.applies_to(self, turbine: Str) -> Bool {
   key = turbine_key(@turbine)

@@ -19,19 +19,22 @@ pub fn to_audit_csv(contract: Contract, readings: [Reading], assessment: Assessm
 
   width = contract.rules.group_width
   has_log = assessment.events is not none
-  columns = if has_log { 5 } else { 4 }
   var sheet = csv.Writer.for_programs(',', line_ending: :lf)
-  header: List<Text> = ["time", "fate", "group", "reason", "event_line"]
-  sheet.write_row(header[..columns])
+  var header: List<Text> = ["time", "fate", "group", "reason"]
+  if has_log { header.push("event_line") }
+  sheet.write_row(header)
   for i, reading in readings {
     start = time.Timestamp.of(reading.start).format_fixed(0)
-    line: Text = if has_log and assessment.event_lines[i] is some(number) { "{number}" } else { "" }
-    match assessment.fates[i] {
-      :used(sample) => {
-        center = width * group_number(width, sample.wind_speed)
-        sheet.write_row([start, "used", "{center}", "", line][..columns])
-      }
-      :excluded(reason) => sheet.write_row([start, "excluded", "", reason.name, line][..columns])
+    (fate, group, reason): (Text, Text, Text) = match assessment.fates[i] {
+      :used(sample) => ("used", "{width * group_number(width, sample.wind_speed)}", "")
+      :excluded(why) => ("excluded", "", why.name)
+    }
+
+    if has_log {
+      line = assessment.event_lines[i].map(number => "{number}") else ""
+      sheet.write_row([start, fate, group, reason, line])
+    } else {
+      sheet.write_row([start, fate, group, reason])
     }
   }
 
