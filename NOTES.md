@@ -24,7 +24,7 @@
 - The separator is whichever of comma, semicolon, tab and bar gives the header its required columns. If
   none does, or several do, it's guessed from the first 20 rows. With semicolons the decimal mark is a
   comma, and otherwise a point.
-- A file is refused for a row of the wrong length, or for two headings that name a column that's read.
+- A file is refused for a row of the wrong length, or for two headings for one column that's read.
 - A row of blank cells is skipped, whatever its length. But one with quotes, or with unseen characters
   other than spaces and tabs, refuses the file if it's short or long, or comes before the header.
 - A row that repeats the header cell for cell is skipped, with or without a byte order mark before it.
@@ -53,8 +53,8 @@
   before they're compared with the error codes.
 - Of several reasons, the first of these is given, whether it's from the log or the readings:
   `conflicting`, `repeat`, `slowdown`, `stopped`, `ice_reported`, `not_logged`, `missing_value`,
-  `icing_weather`, `wake`, `implausible_power` and `beyond_curve`. Only the conflict with a gap's
-  `slowdown` or `iced` comes last. Repeats and conflicts are judged from the readings alone.
+  `icing_weather`, `wake`, `implausible_power` and `beyond_curve`. Only an overruled reading's
+  conflict comes last. Repeats and conflicts are judged from the readings alone.
 - A reading is `missing_value` if its status is blank, or its wind, power or temperature is blank, not a
   number or impossible. So is one with no pressure, when the contract has a reference density.
 - An error code, and power outside its limits, are both `implausible_power`. But power beyond ±100,000 kW
